@@ -1,0 +1,108 @@
+// How large a wheel can roll along a ring without cutting into it anywhere. A tight bend and a
+// narrow neck are the same thing here: some other part of the ring falls within the wheel.
+//
+// Lengths are whole numbers of grains, so that the answer is exact and can be proved.
+
+pub const grains_per_unit = 1000
+
+// A wheel's radius grows by this much for each tooth that it has.
+pub const grains_per_tooth = 2000
+
+// Nothing is measured beyond a wheel of this many teeth.
+pub const most_room = 100
+
+pub type Side = inside | outside
+pub type Coordinate = Int where -1_000_000 <= it <= 1_000_000
+pub type Reach = Int where -grains_per_tooth <= it <= grains_per_tooth
+pub type Teeth = Int where 0 <= it <= most_room
+
+// A place on the ring where the wheel rests between steps. From there, the inward vector leads to
+// the hub of an inside wheel that has one tooth.
+pub data Station { x: Coordinate, y: Coordinate, inward_x: Reach, inward_y: Reach }
+
+pub table Side.sign(self) -> Int {
+  :inside  => 1
+  :outside => -1
+}
+
+// The middle of a wheel that touches the ring at this station.
+pub fn Station.hub(self, side: Side, teeth: Teeth) -> (Int, Int) {
+  (@x + side.sign() * teeth * @inward_x, @y + side.sign() * teeth * @inward_y)
+}
+
+spec fn squared_distance(from: (Int, Int), to: Station) -> Int {
+  (to.x - from.0) * (to.x - from.0) + (to.y - from.1) * (to.y - from.1)
+}
+
+// Whether `other` is nearer to the wheel's hub than the station that the wheel rests on.
+spec fn cuts_into(rest: Station, other: Station, side: Side, teeth: Teeth) -> Bool {
+  hub = rest.hub(side, teeth)
+  squared_distance(hub, other) < squared_distance(hub, rest)
+}
+
+pub spec fn rolls_freely(stations: [Station], side: Side, teeth: Teeth) -> Bool {
+  every rest in stations {
+    every other in stations { not cuts_into(rest, other, side, teeth) }
+  }
+}
+
+// Twice how far `other` lies toward the hub, times the grains in a tooth.
+fn depth(rest: Station, other: Station, side: Side) -> Int {
+  2 * side.sign() * ((other.x - rest.x) * rest.inward_x + (other.y - rest.y) * rest.inward_y)
+}
+
+fn squared_span(rest: Station, other: Station) -> Int {
+  claim result >= 0
+
+  (other.x - rest.x) * (other.x - rest.x) + (other.y - rest.y) * (other.y - rest.y)
+}
+
+// When the two distances are multiplied out, the square of the wheel's radius cancels.
+proof fn cuts_when_deep(rest: Station, other: Station, side: Side, teeth: Teeth) {
+  claim cuts_into(rest, other, side, teeth)
+      == (teeth * depth(rest, other, side) > squared_span(rest, other)) by {
+    cases side
+  }
+}
+
+// The most teeth that a wheel at `rest` can have before it cuts into `other`.
+fn room_between(rest: Station, other: Station, side: Side) -> Teeth {
+  claim every teeth: Teeth { cuts_into(rest, other, side, teeth) == (teeth > result) } by {
+    cuts_when_deep(rest, other, side, teeth)
+  }
+
+  most_times_within(depth(rest, other, side), squared_span(rest, other))
+}
+
+fn most_times_within(part: Int, whole: Int) -> Teeth {
+  require whole >= 0
+  claim every times: Teeth { (times * part > whole) == (times > result) }
+
+  if part * most_room <= whole { most_room } else { whole / part }
+}
+
+fn room_at(rest: Station, stations: [Station], side: Side) -> Teeth {
+  claim every other in stations { result <= room_between(rest, other, side) }
+  claim result == most_room or any other in stations { result == room_between(rest, other, side) }
+
+  var least: Teeth = most_room
+  for other in stations { least = min(least, room_between(rest, other, side)) }
+  least
+}
+
+// The most teeth that a wheel can have on one side, and the station where it's the tightest fit.
+pub data Room { teeth: Teeth, tightest: Size }
+
+pub fn room(stations: [Station], side: Side) -> Room {
+  claim every teeth: Teeth {
+    rolls_freely(stations, side, teeth) == (teeth <= result.teeth)
+  }
+
+  var least = Room { teeth: most_room, tightest: 0 }
+  for index, rest in stations {
+    teeth = room_at(rest, stations, side)
+    if teeth < least.teeth { least = Room { teeth, tightest: index } }
+  }
+
+  least
+}
