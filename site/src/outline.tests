@@ -1,0 +1,35 @@
+import ./helpers { ellipse, polygon }
+
+const oblong = polygon([(0, 0), (30, 0), (30, 10), (0, 10)])
+
+test "an oblong is measured, whichever way it runs" {
+  expect perimeter(oblong) == 80.0
+  expect area(oblong) == 300.0
+  expect area(oblong.reversed()) == -300.0
+  expect clockwise(oblong.reversed()) == oblong
+  expect scaled(oblong, 3.0) == polygon([(-30, -10), (60, -10), (60, 20), (-30, 20)])
+}
+
+test "an outline is divided evenly, even where the hand paused" {
+  paused = polygon([(0, 0), (0, 0), (30, 0), (30, 0), (30, 10), (0, 10)])
+  for index, point in divided(paused, 4) {
+    expect point.distance_to(polygon([(0, 0), (20, 0), (30, 10), (10, 10)])[index]) < 1e-9
+  }
+}
+
+expect curvature(ellipse(50.0, 50.0), 7).is_near(1.0 / 50.0, 1e-6)
+
+test "the tails of a stroke that overshoots are trimmed" {
+  stroke = polygon([(-10, 0), (100, 0), (100, 100), (0, 100), (0, -10)])
+  expect area(untangled(stroke)).is_near(10_000.0, 1e-6)
+}
+
+test "a figure of eight keeps its larger half" {
+  eight = polygon([(-10, -10), (30, 30), (30, -30), (-10, 10)])
+  expect area(untangled(eight)).abs().is_near(900.0, 1e-6)
+}
+
+test "no scribble is left tangled" (corners: List<(i8, i8)>) {
+  scribble = polygon(corners.map(((x, y)) => (Int(x), Int(y))))
+  expect not crosses_itself(untangled(scribble))
+}
