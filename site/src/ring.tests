@@ -1,0 +1,45 @@
+import ./helpers { ellipse, ring_like, round_ring }
+
+test "a round ring takes wheels a little smaller than itself inside, and all of them outside" {
+  ring = round_ring(48)
+  expect ring.teeth == 48
+  expect ring.wheels(:inside).first() == 8
+  expect ring.wheels(:inside).last() == 45
+  expect ring.wheels(:outside).size == 57
+}
+
+// An ellipse that's twice as wide as it's tall has a perimeter of 9.688 times its half height, and
+// bends at its ends with a radius of half its half height. With 100 teeth, that's 32.4 teeth.
+test "the ends of an ellipse limit the wheels inside it" {
+  ring = ring_like(ellipse(2.0, 1.0, count: 8000), 100)
+  expect ring.room(:inside).teeth == 32
+  expect ring.wheels(:inside).last() == 30
+  expect ring.point(ring.room(:inside).tightest).x.abs() > 257.0
+  expect ring.wheels(:outside).last() == 64
+}
+
+test "a neck limits the wheels, though every bend is wider" {
+  peanut = ellipse(1.0, 1.0, count: 8000)
+    .map(point => Vector { x: 2.0 * point.x, y: point.y * (0.2 + 1.6 * point.x * point.x) })
+  ring = ring_like(peanut, 200)
+  neck =
+    ring.points().filter(point => point.x.abs() < 4.0).map(point => point.y.abs()).min() else 0.0
+  expect ring.room(:inside).teeth == (neck / 2.0).floor().to_int()
+  expect ring.point(ring.room(:inside).tightest).x.abs() < 60.0
+}
+
+test "a wheel's hub is one radius from the rim, on its own side" {
+  ring = round_ring(100)
+  expect ring.hub(50, :inside, 30).distance_to(Vector { y: 140.0 }) < 0.05
+  expect ring.hub(50, :outside, 30).distance_to(Vector { y: 260.0 }) < 0.05
+}
+
+test "points that don't make whole, even teeth are refused" {
+  points = round_ring(100).points()
+  expect Ring.through(points) == round_ring(100)
+  expect Ring.through([]) is none
+  expect Ring.through(points.reversed()) is none
+  expect Ring.through(outline.divided(points, 201)) is none
+  expect Ring.through(outline.scaled(points, 1.1)) is none
+  expect Ring.through(points.map(point => point + Vector { x: 900.0 })) is none
+}
