@@ -1,0 +1,90 @@
+import math { tau }
+import ./fit { Side }
+import ./helpers { ellipse, polygon }
+import ./shapes { Shape }
+
+// The radius of the smallest circle through three neighboring points, among the bends that curl
+// toward one side. This shares no code with the ring's own measure.
+fn tightest_bend(ring: Ring, side: Side) -> F64 {
+  var tightest = F64.infinity()
+  for index in 0..ring.stations.size {
+    (a, b, c) = (ring.point(index - 1), ring.point(index), ring.point(index + 1))
+    curl = (b - a).cross(c - b) * if side == :inside { 1.0 } else { -1.0 }
+    if curl > 0.0 {
+      tightest =
+        min(tightest, a.distance_to(b) * b.distance_to(c) * c.distance_to(a) / (2.0 * curl))
+    }
+  }
+
+  tightest
+}
+
+fn expect_sound(ring: Ring) {
+  expect ring.teeth % 12 == 0
+  expect (outline.perimeter(ring.points()) / (2.0 * tau)).is_near(F64(ring.teeth), 0.3)
+  for side in Side.all {
+    for wheel in ring.wheels(side) { expect 2.0 * F64(wheel) < tightest_bend(ring, side) }
+  }
+}
+
+test "a circle gets the nearest dozen teeth, and starts at its top" {
+  ring = cut(closed(ellipse(245.0, 245.0)), usual_smoothing)
+  expect ring.teeth == 120
+  expect ring.point(0).distance_to(Vector { y: -240.0 }) < 4.0
+  expect_sound(ring)
+}
+
+test "every ready-made shape takes wheels on both sides" {
+  ring = cut(each(Shape.all).sketch(), each(14, 28, 60))
+  expect_sound(ring)
+  expect ring.takes(:inside, 10) and ring.takes(:outside, 10)
+}
+
+test "a square's corners are rounded as far as was asked, and its sides stay put" {
+  smoothing: Smoothing = each(14, 28, 60)
+  square = polygon([(-300, -300), (-300, 300), (300, 300), (300, -300)])
+  ring = cut(closed(square), smoothing)
+  expect 0.95 < tightest_bend(ring, :inside) / F64(2 * smoothing) < 1.5
+  expect Bounds.of(ring.points()).reach().is_near(300.0, 15.0)
+}
+
+test "a stroke that can't be a ring is refused" {
+  expect closed([]) fails Flaw.too_small
+  expect closed(polygon([(5, 5)])) fails Flaw.too_small
+  expect closed(ellipse(33.0, 33.0)) fails Flaw.too_small
+  expect closed(polygon([(-300, 0), (300, 0)])) fails Flaw.too_thin
+  expect cut([], usual_smoothing) fails Flaw.too_thin
+}
+
+test "loops at the extremes still make rings" {
+  expect cut(closed(ellipse(40.0, 40.0)), 60).teeth == 48
+  expect cut(closed(ellipse(1500.0, 1500.0)), 14).teeth == 360
+  expect cut(closed(ellipse(450.0, 12.0)), usual_smoothing).takes(:inside, 12)
+  far_off = ellipse(200.0, 200.0).map(point => point + Vector { x: 1200.0 })
+  expect Bounds.of(cut(closed(far_off), usual_smoothing).points()).reach() <= 800.0
+}
+
+type Lump = Int where -60 <= it <= 60
+
+test "any lumpy loop makes a sound ring" (lumps: [Lump; 6], smoothing: Smoothing) {
+  set_time_limit(120s)
+  stroke = ellipse(1.0, 1.0, count: 90).map(direction => {
+    var radius = 380.0
+    for index, lump in lumps {
+      radius += F64(lump) * (F64(index + 2) * (direction.angle() + F64(lump))).sin()
+    }
+
+    direction * radius
+  })
+
+  expect_sound(cut(closed(stroke), smoothing))
+}
+
+test "any scribble makes a sound ring or is refused" (
+  corners: [(i8, i8); 7],
+  smoothing: Smoothing,
+) {
+  set_time_limit(120s)
+  stroke = polygon(corners.map(((x, y)) => (4 * Int(x), 4 * Int(y))))
+  expect_sound(cut(closed(stroke), smoothing) catch Flaw(_) { return })
+}
