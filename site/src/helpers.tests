@@ -1,5 +1,6 @@
 import math { tau }
 import ./outline
+import ./pattern { Pattern, Setup }
 import ./ring { Ring, tooth_pitch }
 import ./vector { Vector }
 
@@ -22,3 +23,16 @@ pub fn ring_like(shape: [Vector], teeth: Size) -> Ring {
 }
 
 pub fn round_ring(teeth: Size) -> Ring { ring_like(ellipse(1.0, 1.0, count: teeth * 2), teeth) }
+
+pub fn pattern_on(ring: Ring, setup: Setup) -> Pattern {
+  Pattern.of(Frozen.of(ring), setup) else panic("the wheel fits")
+}
+
+// The points that an SVG path passes through, which are the last two numbers of each command.
+pub fn points_on(path: Str) -> List<Vector> {
+  path.replace("Z", "").replace("C", "S").split('S').list().map(command => {
+    numbers =
+      command.replace("M", "").words().list().map(word => word.to_float() else panic("a number"))
+    Vector { x: numbers[numbers.size - 2], y: numbers[numbers.size - 1] }
+  })
+}

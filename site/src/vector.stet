@@ -38,3 +38,8 @@ pub fn Bounds.middle(self) -> Vector { @low.toward(@high, 0.5) }
 
 // How far it extends from the middle of the paper, across or down.
 pub fn Bounds.reach(self) -> F64 { max(max(-@low.x, @high.x), max(-@low.y, @high.y)) }
+
+pub fn Bounds.widened(self, margin: F64) -> Bounds {
+  corner = Vector { x: margin, y: margin }
+  Bounds { low: @low - corner, high: @high + corner }
+}

@@ -1,0 +1,63 @@
+// The line that a pen draws when a wheel is rolled all the way home.
+import math { tau }
+import ./fit { Side }
+import ./gearing { Gearing, WheelTeeth, largest_wheel, steps_per_tooth }
+import ./ring { Ring, radius_per_tooth }
+import ./vector { Bounds, Vector }
+
+// How far the pen hole is from the wheel's hub to its rim, as a percentage.
+pub type Hole = Int where 20 <= it <= 90
+
+// How many teeth along the ring the wheel starts.
+pub type Shift = Int where 0 <= it < largest_wheel
+
+pub data Setup { side: Side, wheel: WheelTeeth, hole: Hole, shift: Shift = 0 }
+
+// There's no such thing as a pattern whose wheel is too large for its ring.
+pub type Pattern { pub readonly ring: Frozen<Ring>, pub readonly setup: Setup }
+  claim fit.rolls_freely(@ring.stations, @setup.side, @setup.wheel)
+
+pub fn Pattern.of(ring: Frozen<Ring>, setup: Setup) -> Pattern? {
+  claim (result is not none) == ring.takes(setup.side, setup.wheel)
+  claim if result is some(pattern) { pattern.setup == setup and identical(pattern.ring, ring) }
+
+  if ring.takes(setup.side, setup.wheel) { Pattern { ring, setup } } else { none }
+}
+
+pub fn Pattern.gearing(self) -> Gearing {
+  claim result.ring == @ring.teeth and result.wheel == @setup.wheel
+
+  Gearing { ring: @ring.teeth, wheel: @setup.wheel }
+}
+
+pub fn Pattern.wheel_radius(self) -> F64 { F64(@setup.wheel) * radius_per_tooth }
+pub fn Pattern.hole_radius(self) -> F64 { @wheel_radius() * F64(@setup.hole) / 100.0 }
+
+// Where the wheel is, and the angle in radians from its hub to its pen.
+pub data Pose { hub: Vector, angle: F64, pen: Vector }
+
+pub fn Pattern.pose(self, steps: Size) -> Pose { @pose_at(@gearing().contact_after(steps)) }
+
+// The pen starts out pointing at the ring. A wheel on the inside turns against its travel, and one
+// on the outside turns with it.
+fn Pattern.pose_at(self, contact: gearing.Contact) -> Pose {
+  station = contact.on_ring + @setup.shift * steps_per_tooth
+  hub = @ring.hub(station, @setup.side, @setup.wheel)
+  turned = tau * F64(contact.on_wheel) / F64(@gearing().steps_per_turn())
+  angle = (@ring.point(station) - hub).angle() - F64(@setup.side.sign()) * turned
+  Pose { hub, angle, pen: hub + Vector.at_angle(angle) * @hole_radius() }
+}
+
+// The line ends on the very point where it began.
+pub proof fn closes(pattern: Pattern) {
+  claim identical(pattern.pose(pattern.gearing().steps()), pattern.pose(0))
+}
+
+// A rectangle that holds the wheel's hub for the whole journey, with this much to spare all round.
+fn Pattern.hub_bounds(self, margin: F64) -> Bounds {
+  hubs = List.filled_by(@ring.stations.size, index => @ring.hub(index, @setup.side, @setup.wheel))
+  Bounds.of(hubs).widened(margin)
+}
+
+pub fn Pattern.ink_bounds(self) -> Bounds { @hub_bounds(@hole_radius()) }
+pub fn Pattern.wheel_bounds(self) -> Bounds { @hub_bounds(@wheel_radius()) }
