@@ -1,0 +1,64 @@
+// The drawings of the ring and the wheel, which are of clear plastic.
+import math { tau }
+import ./fit { Side }
+import ./gearing { steps_per_tooth }
+import ./paths
+import ./pattern { Pattern }
+import ./ring { Ring }
+import ./vector { Vector }
+
+const tooth_height = 2.7
+const band_width = 17.0
+
+// A wheel starts with a tooth in one of the ring's gaps.
+fn wheel_relief(step: Int) -> F64 {
+  if step % 2 == 0 { tooth_height } else { -tooth_height }
+}
+
+// The teeth face the wheel, and the band that carries them lies on the other side of the rim.
+fn ring_path(ring: Ring, side: Side) -> Text {
+  count = ring.stations.size
+  teeth =
+    List.filled_by(count, step => ring.point(step) - ring.facing(step, side) * wheel_relief(step))
+  back = List.filled_by(count, step => ring.point(step) - ring.facing(step, side) * band_width)
+  paths.closed_curve(teeth) + paths.closed_curve(back.reversed())
+}
+
+fn wheel_path(teeth: Size, radius: F64) -> Text {
+  count = teeth * steps_per_tooth
+  paths.closed_curve(List.filled_by(count, step => {
+    Vector.at_angle(tau * F64(step) / F64(count)) * (radius + wheel_relief(step))
+  }))
+}
+
+// The holes that have no pen in them wind toward the hub, as they do on the toy.
+fn spare_holes(teeth: Size, radius: F64) -> List<Vector> {
+  count = teeth / 4
+  List.filled_by(count, index => {
+    share = F64(index + 1) / F64(count + 1)
+    Vector.at_angle(tau * share) * (radius - 8.0) * (1.0 - 0.6 * share)
+  })
+}
+
+pub view RingGear(ring: Frozen<Ring>, side: Side) {
+  <path class="ring" d={ring_path(ring.value, side)}/>
+}
+
+pub view WheelGear(pattern: Pattern, steps: Size, color: Literal) {
+  live pose = pattern.pose(steps)
+
+  <g
+    class="wheel"
+    transform="translate({@pose.hub.x.round_to(2)} {@pose.hub.y.round_to(2)}) rotate({@pose.angle.to_degrees().round_to(2)})"
+  >
+    <WheelBody teeth={pattern.setup.wheel} radius={pattern.wheel_radius()}/>
+    <circle class="pen" cx={pattern.hole_radius()} r="5.5" fill={color}/>
+  </g>
+}
+
+view WheelBody(teeth: Size, radius: F64) {
+  <path class="wheel-body" d={wheel_path(teeth, radius)}/>
+  for index, hole in spare_holes(teeth, radius) key index {
+    <circle class="hole" cx={hole.x} cy={hole.y} r="2.6"/>
+  }
+}

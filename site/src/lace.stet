@@ -1,0 +1,23 @@
+// The drawing of a pattern in ink.
+import ./paths
+import ./pattern { Pattern }
+import ./pens { Paper, Pen, ink_opacity }
+
+// Whatever paths are put in here are drawn with this pen.
+pub view Inked(pen: Pen, paper: Paper, children: view(), ...g) {
+  <g
+    fill="none"
+    stroke={pen.ink.on(paper)}
+    stroke-width={pen.nib.width}
+    stroke-opacity={ink_opacity}
+    ...
+  >
+    children()
+  </g>
+}
+
+pub view Laps(pattern: Pattern) {
+  live laps = paths.laps(pattern)
+
+  for index, path in @laps key index { <path d={path}/> }
+}

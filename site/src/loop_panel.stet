@@ -1,0 +1,38 @@
+// The controls for the ring's shape.
+import ./paths
+import ./shapes { Shape }
+import ./studio
+
+pub view LoopPanel() {
+  <section class="panel" aria-labelledby="loop-title">
+    <header>
+      <h2 id="loop-title">"Loop"</h2>
+      <span id="ring-teeth">"{studio.ring.teeth} teeth"</span>
+    </header>
+    <p class="hint">"Draw one on the paper, or borrow a shape."</p>
+    <div class="shapes">
+      for shape in Shape.all {
+        <button
+          aria-label={shape.label}
+          data-tip={shape.label}
+          on.click={studio.lay_ring(shape.sketch())}
+        >
+          <svg viewBox="-400 -400 800 800" aria-hidden="true">
+            <path d={paths.closed_curve(shape.sketch())}/>
+          </svg>
+        </button>
+      }
+    </div>
+    <label class="slider">
+      <span>"Smoothing"</span>
+      <input
+        type="range"
+        min="14"
+        max="60"
+        step="2"
+        value={studio.sheet.shape.smoothing}
+        on.input={studio.set_smoothing(value)}
+      />
+    </label>
+  </section>
+}

@@ -1,0 +1,23 @@
+// The sheet that's being worked on, and every change that can be made to it.
+import widgets/toasts
+import ./cutter { Smoothing }
+import ./shapes { Shape }
+import ./sheet { Loop, Sheet }
+import ./vector { Vector }
+
+pub var sheet = Sheet {
+  shape: Loop.cut(Shape.puddle.sketch(), cutter.usual_smoothing) catch _ {
+    panic("a puddle makes a ring")
+  },
+}
+
+pub live ring = @sheet.shape.ring
+
+pub fn lay_ring(sketch: [Vector]) { cut(sketch, @sheet.shape.smoothing) }
+pub fn set_smoothing(smoothing: Smoothing) { cut(@sheet.shape.sketch.value, smoothing) }
+
+fn cut(sketch: [Vector], smoothing: Smoothing) {
+  shape = Loop.cut(sketch, smoothing) catch flaw { return toasts.show(flaw.advice, kind: :warning) }
+
+  @sheet.shape = shape
+}
