@@ -7,6 +7,7 @@
   --radius: 8px;
 }
 
+html,
 body {
   background: light-dark(#f4efe6, #1b191c);
 }
@@ -67,14 +68,16 @@ main {
 
 .panel > header {
   display: flex;
-  align-items: baseline;
+  align-items: center;
   justify-content: space-between;
+  margin: 0;
   color: var(--muted-foreground);
   font-variant-numeric: tabular-nums;
 }
 
 .panel h2 {
   color: var(--foreground);
+  font-family: var(--font-heading);
   font-size: 1.15rem;
 }
 
@@ -86,7 +89,23 @@ main {
 }
 
 .slider {
-  grid-template-columns: 5rem minmax(0, 1fr) auto;
+  display: flex;
   align-items: center;
-  gap: 0 6px;
+  gap: 6px;
+}
+
+.slider > :first-child {
+  flex: 0 0 4.6rem;
+}
+
+.slider input {
+  flex: 1;
+  min-width: 0;
+}
+
+.reading {
+  flex: 0 0 2rem;
+  color: var(--muted-foreground);
+  font-variant-numeric: tabular-nums;
+  text-align: end;
 }

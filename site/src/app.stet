@@ -2,6 +2,7 @@ import widgets/toasts
 import widgets/tooltips
 import ./loop_panel { LoopPanel }
 import ./stage { Stage }
+import ./wheel_panel { WheelPanel }
 
 view Page() {
   <div class="app">
@@ -13,7 +14,7 @@ view Page() {
     </header>
     <main>
       <div class="easel"><Stage/></div>
-      <div class="controls before"><LoopPanel/></div>
+      <div class="controls before"><LoopPanel/><WheelPanel/></div>
     </main>
     <toasts.ToastList/>
     <tooltips.Tooltips/>

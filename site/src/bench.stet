@@ -1,6 +1,7 @@
 // The wheel and the pen that are set out for the next pass.
-import ./choice { Choice }
-import ./pattern { Pattern }
+import ./choice { Choice, Density, WheelChoice }
+import ./fit { Side }
+import ./pattern { Hole, Pattern, Shift }
 import ./pens { Pen }
 import ./studio
 
@@ -9,7 +10,19 @@ pub var pen = Pen { ink: :gold }
 
 // This is none if the ring takes no wheel on either side.
 pub live pattern = pattern_for(@choice)
+pub live side = @pattern?.setup.side else @choice.side
 
 fn pattern_for(wanted: Choice) -> Pattern? {
   Pattern.of(studio.ring, try wanted.fitted_to(studio.ring.value))
 }
+
+// What the suggested wheel would draw, if there's one that fits.
+pub fn suggested(density: Density) -> Pattern? {
+  wheel = try choice.suggestion(studio.ring.value, @side, density)
+  pattern_for(Choice { side: @side, wheel: :exactly(wheel), hole: @choice.hole })
+}
+
+pub fn set_side(side: Side) { @choice.side = side }
+pub fn set_wheel(wheel: WheelChoice) { @choice = Choice { ..@choice, wheel, shift: 0 } }
+pub fn set_hole(hole: Hole) { @choice.hole = hole }
+pub fn set_shift(shift: Shift) { @choice.shift = shift }

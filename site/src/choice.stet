@@ -21,8 +21,8 @@ pub fn density_of(ring: Ring, wheel: WheelTeeth) -> Density {
   density_at(Gearing { ring: ring.teeth, wheel }.petal_spacing())
 }
 
-// The largest wheel for this kind of lace, since that makes the widest border. A wheel that's home
-// in one lap never crosses its own line, so it's the last resort.
+// A wheel of about a fifth of the ring makes a wide border that still shows the ring's shape. One
+// that's home in a single lap never crosses its own line, so it's the last resort.
 pub fn suggestion(ring: Ring, side: Side, density: Density) -> WheelTeeth? {
   claim if result is some(wheel) {
     ring.takes(side, wheel) and density_of(ring, wheel) == density
@@ -33,7 +33,7 @@ pub fn suggestion(ring: Ring, side: Side, density: Density) -> WheelTeeth? {
   }
 
   suitable = ring.wheels(side).filter(wheel => density_of(ring, wheel) == density)
-  suitable.max_by(wheel => (ring.teeth % wheel != 0, wheel))
+  suitable.min_by(wheel => (ring.teeth % wheel == 0, (5 * wheel - ring.teeth).abs()))
 }
 
 // Someone who picked a suggestion gets the same kind of lace on their next ring.

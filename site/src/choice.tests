@@ -3,21 +3,17 @@ import ./helpers { ellipse, ring_like, round_ring }
 // It has 120 teeth, and takes wheels of up to 36 inside.
 fn oval() -> Ring { ring_like(ellipse(2.0, 1.0, count: 8000), 120) }
 
-test "each suggestion is the largest wheel of its kind" {
-  expect oval().wheels(:inside).last() == 36
-  expect Density.all.map(density => suggestion(oval(), :inside, density)) == [36, 34, 31]
-  expect Density.all.map(density => suggestion(oval(), :outside, density)) == [64, 63, 61]
+// A fifth of 120 is 24, but that's home in one lap, as 20 is.
+test "each suggestion is the wheel of its kind that's nearest to a fifth of the ring" {
+  expect Density.all.map(density => suggestion(oval(), :inside, density)) == [25, 22, 23]
 }
 
-test "a wheel that's home in one lap is passed over" {
-  ring = ring_like(ellipse(2.0, 1.0, count: 8000), 84)
-  expect ring.wheels(:inside).last() == 25
-  expect suggestion(ring, :inside, :sparse) == 24
-
-  // Here 12 and 14 are sparse too, but they divide 84, as 21 does.
-  narrow = ring_like(ellipse(2.15, 1.0, count: 8000), 84)
-  expect narrow.wheels(:inside).last() == 22
-  expect suggestion(narrow, :inside, :sparse) == 18
+// This ellipse bends at its ends like a wheel of 21.3 teeth.
+test "a suggestion is no larger than its side takes" {
+  narrow = ring_like(ellipse(2.8, 1.0, count: 8000), 120)
+  expect narrow.wheels(:inside).last() == 19
+  expect Density.all.map(density => suggestion(narrow, :inside, density)) == [18, 14, 19]
+  expect Density.all.map(density => suggestion(narrow, :outside, density)) == [25, 22, 23]
 }
 
 test "a ring with a prime number of teeth has no sparse wheel" {

@@ -4,6 +4,13 @@
   stroke-width: 1;
 }
 
+.tightest {
+  fill: none;
+  stroke: color-mix(in srgb, var(--plastic) 55%, transparent);
+  stroke-width: 1.2;
+  stroke-dasharray: 5 7;
+}
+
 .wheel-body {
   fill: color-mix(in srgb, var(--plastic) 28%, color-mix(in srgb, var(--paper) 55%, transparent));
   stroke: var(--plastic);

@@ -1,10 +1,10 @@
 // The drawings of the ring and the wheel, which are of clear plastic.
 import math { tau }
 import ./fit { Side }
-import ./gearing { steps_per_tooth }
+import ./gearing { largest_wheel, steps_per_tooth }
 import ./paths
 import ./pattern { Pattern }
-import ./ring { Ring }
+import ./ring { Ring, radius_per_tooth }
 import ./vector { Vector }
 
 const tooth_height = 2.7
@@ -42,6 +42,16 @@ fn spare_holes(teeth: Size, radius: F64) -> List<Vector> {
 
 pub view RingGear(ring: Frozen<Ring>, side: Side) {
   <path class="ring" d={ring_path(ring.value, side)}/>
+}
+
+// The largest circle that could roll on this side, at the place where it only just gets through.
+pub view TightestSpot(ring: Frozen<Ring>, side: Side) {
+  live room = ring.room(side)
+  live hub = ring.hub(@room.tightest, side, @room.teeth)
+
+  if not ring.takes(side, largest_wheel) {
+    <circle class="tightest" cx={@hub.x} cy={@hub.y} r={F64(@room.teeth) * radius_per_tooth}/>
+  }
 }
 
 pub view WheelGear(pattern: Pattern, steps: Size, color: Literal) {

@@ -27,6 +27,7 @@ pub view LoopPanel() {
       <span>"Smoothing"</span>
       <input
         type="range"
+        aria-label="Smoothing"
         min="14"
         max="60"
         step="2"

@@ -24,11 +24,14 @@ fn Shape.point(self, angle: F64) -> Vector {
   upright = Vector.at_angle(angle - pi / 2.0)
   match self {
     :puddle => upright
-      * (300.0 + wave(angle, 2, 24.0, 0.9) + wave(angle, 3, 44.0, 0.5) + wave(angle, 5, 21.0, 2.2))
+      * (300.0 + wave(angle, 3, 26.0, 2.4) + wave(angle, 4, 30.0, 0.6) + wave(angle, 6, 24.0, 4.0))
     :heart => heart(angle)
-    :clover => upright * (285.0 + wave(angle, 4, 62.0, pi))
+    :clover => upright * (270.0 + wave(angle, 4, 80.0, pi))
     :star => upright * (290.0 + wave(angle, 5, 52.0, 0.0))
-    :bean => Vector { x: 350.0 * upright.x, y: 200.0 * upright.y + wave(angle, 2, 85.0, 0.0) }
+    :bean => Vector {
+      x: 350.0 * upright.x,
+      y: 200.0 * upright.y + wave(angle, 2, 105.0, 0.0) - 50.0,
+    }
     :circle => upright * 312.0
   }
 }
