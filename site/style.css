@@ -76,6 +76,7 @@ main {
 }
 
 .panel h2 {
+  margin: 0;
   color: var(--foreground);
   font-family: var(--font-heading);
   font-size: 1.15rem;

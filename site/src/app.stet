@@ -1,11 +1,12 @@
 import widgets/toasts
 import widgets/tooltips
+import ./hand
 import ./loop_panel { LoopPanel }
 import ./stage { Stage }
 import ./wheel_panel { WheelPanel }
 
 view Page() {
-  <div class="app">
+  <div class="app" on.keydown.escape={hand.let_go()}>
     <header class="masthead">
       <hgroup>
         <h1>"Gears Around Any Shape"</h1>

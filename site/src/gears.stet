@@ -5,22 +5,29 @@ import ./gearing { largest_wheel, steps_per_tooth }
 import ./paths
 import ./pattern { Pattern }
 import ./ring { Ring, radius_per_tooth }
+import ./sheet { Loop }
 import ./vector { Vector }
 
 const tooth_height = 2.7
 const band_width = 17.0
+const growing_ms = 800.0
 
 // A wheel starts with a tooth in one of the ring's gaps.
 fn wheel_relief(step: Int) -> F64 {
   if step % 2 == 0 { tooth_height } else { -tooth_height }
 }
 
-// The teeth face the wheel, and the band that carries them lies on the other side of the rim.
-fn ring_path(ring: Ring, side: Side) -> Text {
+// The teeth face the wheel, and the band that carries them lies on the other side of the rim. As
+// `grown` goes from 0 to 1, they sprout one after another.
+fn ring_path(ring: Ring, side: Side, grown: F64) -> Text {
   count = ring.stations.size
-  teeth =
-    List.filled_by(count, step => ring.point(step) - ring.facing(step, side) * wheel_relief(step))
-  back = List.filled_by(count, step => ring.point(step) - ring.facing(step, side) * band_width)
+  teeth = List.filled_by(count, step => {
+    sprouted = (5.0 * grown - 4.0 * F64(step) / F64(count)).clamp(0.0, 1.0)
+    ring.point(step) - ring.facing(step, side) * wheel_relief(step) * sprouted
+  })
+
+  width = band_width * min(1.0, 0.3 + 3.0 * grown)
+  back = List.filled_by(count, step => ring.point(step) - ring.facing(step, side) * width)
   paths.closed_curve(teeth) + paths.closed_curve(back.reversed())
 }
 
@@ -40,8 +47,22 @@ fn spare_holes(teeth: Size, radius: F64) -> List<Vector> {
   })
 }
 
-pub view RingGear(ring: Frozen<Ring>, side: Side) {
-  <path class="ring" d={ring_path(ring.value, side)}/>
+pub view RingGear(shape: Loop, side: Side) {
+  var grown = 1.0
+
+  task grow_teeth {
+    restart on shape.sketch
+
+    if Window.matches_media("(prefers-reduced-motion: reduce)") { return }
+    @grown = 0.0
+    start = await Window.next_frame()
+    while @grown < 1.0 {
+      now = await Window.next_frame()
+      @grown = min(1.0, (now - start) / growing_ms)
+    }
+  }
+
+  <path class="ring" d={ring_path(shape.ring.value, side, @grown)}/>
 }
 
 // The largest circle that could roll on this side, at the place where it only just gets through.

@@ -2,6 +2,9 @@
   position: relative;
   aspect-ratio: 1;
   overflow: hidden;
+  cursor: crosshair;
+  touch-action: none;
+  user-select: none;
   border-radius: 14px;
   box-shadow: 0 1px 2px #0003, 0 12px 32px -12px #0006;
 }
@@ -21,9 +24,33 @@ svg {
   inset: 0;
   width: 100%;
   height: 100%;
+  pointer-events: none;
+  transition: opacity 200ms;
+  will-change: opacity;
 }
 
 .preview {
   stroke-opacity: 0.3;
   stroke-width: 1;
+}
+
+.drawing .ink {
+  opacity: 0.3;
+}
+
+.drawing .gears {
+  opacity: 0;
+}
+
+.stroke {
+  fill: none;
+  stroke: var(--plastic);
+  stroke-width: 4;
+  stroke-linecap: round;
+  stroke-linejoin: round;
+}
+
+.gap {
+  stroke-dasharray: 0 12;
+  opacity: 0.6;
 }

@@ -1,6 +1,6 @@
 // The sheet that's being worked on, and every change that can be made to it.
 import widgets/toasts
-import ./cutter { Smoothing }
+import ./cutter { Flaw, Smoothing }
 import ./shapes { Shape }
 import ./sheet { Loop, Sheet }
 import ./vector { Vector }
@@ -13,11 +13,16 @@ pub var sheet = Sheet {
 
 pub live ring = @sheet.shape.ring
 
+pub fn draw_loop(stroke: [Vector]) {
+  sketch = cutter.closed(stroke) catch flaw { return refuse(flaw) }
+  lay_ring(sketch)
+}
+
 pub fn lay_ring(sketch: [Vector]) { cut(sketch, @sheet.shape.smoothing) }
 pub fn set_smoothing(smoothing: Smoothing) { cut(@sheet.shape.sketch.value, smoothing) }
 
 fn cut(sketch: [Vector], smoothing: Smoothing) {
-  shape = Loop.cut(sketch, smoothing) catch flaw { return toasts.show(flaw.advice, kind: :warning) }
-
-  @sheet.shape = shape
+  @sheet.shape = Loop.cut(sketch, smoothing) catch flaw { return refuse(flaw) }
 }
+
+fn refuse(flaw: Flaw) { toasts.show(flaw.advice, kind: :warning) }
