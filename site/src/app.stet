@@ -3,6 +3,7 @@ import widgets/tooltips
 import ./hand
 import ./loop_panel { LoopPanel }
 import ./stage { Stage }
+import ./transport { Transport }
 import ./wheel_panel { WheelPanel }
 
 view Page() {
@@ -14,7 +15,7 @@ view Page() {
       </hgroup>
     </header>
     <main>
-      <div class="easel"><Stage/></div>
+      <div class="easel"><Stage/><Transport/></div>
       <div class="controls before"><LoopPanel/><WheelPanel/></div>
     </main>
     <toasts.ToastList/>

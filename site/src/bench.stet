@@ -3,6 +3,7 @@ import ./choice { Choice, Density, WheelChoice }
 import ./fit { Side }
 import ./pattern { Hole, Pattern, Shift }
 import ./pens { Pen }
+import ./rolling
 import ./studio
 
 var choice = Choice { side: :inside, wheel: :suggested(:medium), hole: 80 }
@@ -22,7 +23,13 @@ pub fn suggested(density: Density) -> Pattern? {
   pattern_for(Choice { side: @side, wheel: :exactly(wheel), hole: @choice.hole })
 }
 
-pub fn set_side(side: Side) { @choice.side = side }
-pub fn set_wheel(wheel: WheelChoice) { @choice = Choice { ..@choice, wheel, shift: 0 } }
-pub fn set_hole(hole: Hole) { @choice.hole = hole }
-pub fn set_shift(shift: Shift) { @choice.shift = shift }
+pub fn set_side(side: Side) { choose(Choice { ..@choice, side }) }
+pub fn set_wheel(wheel: WheelChoice) { choose(Choice { ..@choice, wheel, shift: 0 }) }
+pub fn set_hole(hole: Hole) { choose(Choice { ..@choice, hole }) }
+pub fn set_shift(shift: Shift) { choose(Choice { ..@choice, shift }) }
+
+// There's only one wheel on the paper, so changing it completes the pass that it was drawing.
+fn choose(wanted: Choice) {
+  if pattern_for(wanted) != @pattern { rolling.put_away() }
+  @choice = wanted
+}

@@ -1,17 +1,11 @@
-import test_tabs { BrowserTab, css, open_tab, wait }
+import test_tabs { css, wait }
 import ./helpers { ellipse, points_on, polygon }
-import ./page_helpers { begin_stroke, draw, pixels, ring_teeth }
+import ./page_helpers { begin_stroke, draw, open_on_circle, pixels, ring_teeth }
 import ./vector { Bounds }
 
 with test_tabs
 
 const circle = ellipse(195.0, 195.0, count: 24)
-
-fn open_on_circle() -> BrowserTab {
-  tab = open_tab("/")
-  tab.click("Circle")
-  tab
-}
 
 // A ring of 96 teeth has a radius of 192, and its teeth stand 2.7 to each side of that.
 test "a loop grows teeth where it was drawn" {

@@ -16,8 +16,9 @@ pub view Inked(pen: Pen, paper: Paper, children: view(), ...g) {
   </g>
 }
 
-pub view Laps(pattern: Pattern) {
+// It draws every lap, or else only the first `count`.
+pub view Laps(pattern: Pattern, count: Int? = none) {
   live laps = paths.laps(pattern)
 
-  for index, path in @laps key index { <path d={path}/> }
+  for index, path in @laps[..count else @laps.size] key index { <path d={path}/> }
 }

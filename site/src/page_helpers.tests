@@ -1,4 +1,4 @@
-import test_tabs { BrowserTab, css }
+import test_tabs { BrowserTab, css, open_tab }
 import ./vector { Vector }
 
 // Where these points of the paper are within the stage, in pixels.
@@ -25,3 +25,17 @@ pub fn draw(tab: BrowserTab, points: [Vector]) {
 }
 
 pub fn ring_teeth(tab: BrowserTab) -> Text { tab.texts(css("#ring-teeth")).join("") }
+
+// The circle has 156 teeth and a radius of 312.
+pub fn open_on_circle() -> BrowserTab {
+  tab = open_tab("/")
+  tab.click("Circle")
+  tab
+}
+
+pub fn laps(tab: BrowserTab) -> Text { tab.texts(css("#laps")).join("") }
+
+pub fn roll_to_the_end(tab: BrowserTab) {
+  tab.click("Roll")
+  tab.click("Finish now")
+}

@@ -36,3 +36,15 @@ pub fn Run.whole_laps(self) -> Int {
 
   @steps / @gearing.steps_per_lap()
 }
+
+pub table Speed | label: Str | steps_per_second: F64 {
+  slow          | "Slow"     | 90.0
+  brisk         | "Brisk"    | 520.0
+  fast          | "Fast"     | 2600.0
+}
+
+// In steps a second. The wheel sets off gently, so that it can be seen to mesh, and slows for home.
+pub fn Run.pace(self, speed: Speed) -> F64 {
+  effort = min(F64(@steps) / 600.0, F64(@steps_left()) / 200.0)
+  min(speed.steps_per_second, 60.0 + speed.steps_per_second * effort)
+}

@@ -34,7 +34,8 @@ svg {
   stroke-width: 1;
 }
 
-.drawing .ink {
+.drawing .ink,
+.drawing .wet {
   opacity: 0.3;
 }
 

@@ -5,15 +5,16 @@ import ./gears { RingGear, TightestSpot, WheelGear }
 import ./hand
 import ./lace { Inked, Laps }
 import ./paths
+import ./rolling
 import ./studio
-import ./vector { Bounds, Vector }
+import ./vector { Vector }
 
 live paper = studio.sheet.paper
+live pen_in_wheel = if rolling.is_rolling { rolling.pass?.pen else bench.pen } else { bench.pen }
 
 // The view draws back, a notch at a time, whenever something would run off its edge.
-live reach =
-  max(Bounds.of(studio.ring.points()).reach(), bench.pattern?.wheel_bounds().reach() else 0.0)
-
+live ink_reach = studio.sheet.reach()
+live reach = max(@ink_reach, bench.pattern?.wheel_bounds().reach() else 0.0)
 live half_width = max(500.0, ((@reach + 20.0) / 50.0).ceil() * 50.0)
 live view_box = "{-@half_width} {-@half_width} {2.0 * @half_width} {2.0 * @half_width}"
 
@@ -37,20 +38,44 @@ pub view Stage() {
     on.pointerup={hand.lift(event.id)}
     on.pointercancel={hand.interrupt(event.id)}
   >
-    <svg class="ink" viewBox={@view_box}>
-      if bench.pattern is some(pattern) {
-        <Inked class="preview" pen={bench.pen} paper={@paper}><Laps pattern={pattern}/></Inked>
-      }
-    </svg>
+    <svg class="ink" viewBox={@view_box}><Ink/></svg>
     <svg class="gears" viewBox={@view_box}>
       <RingGear shape={studio.sheet.shape} side={bench.side}/>
       <TightestSpot ring={studio.ring} side={bench.side}/>
+    </svg>
+    <svg class="wet" viewBox={@view_box}><WetInk/></svg>
+    <svg class="gears" viewBox={@view_box}>
       if bench.pattern is some(pattern) {
-        <WheelGear pattern={pattern} steps={0} color={bench.pen.ink.on(@paper)}/>
+        <WheelGear pattern={pattern} steps={rolling.steps} color={@pen_in_wheel.ink.on(@paper)}/>
       }
     </svg>
     if hand.is_drawing { <Stroke points={hand.stroke}/> }
   </div>
+}
+
+// Every finished lap, and a faint preview of the next pass.
+view Ink() {
+  for pass in studio.sheet.passes {
+    <Inked class="pass" pen={pass.pen} paper={@paper}>
+      <Laps
+        pattern={pass.pattern}
+        count={if rolling.pass?.id == pass.id { rolling.whole_laps } else { none }}
+      />
+    </Inked>
+  }
+  if bench.pattern is some(pattern) and not studio.sheet.shows(pattern) {
+    <Inked class="preview" pen={bench.pen} paper={@paper}><Laps pattern={pattern}/></Inked>
+  }
+}
+
+// The lap that the pen is on.
+view WetInk() {
+  if rolling.is_rolling and rolling.pass is some(pass) {
+    from = rolling.whole_laps * pass.pattern.gearing().steps_per_lap()
+    <Inked pen={pass.pen} paper={@paper}>
+      <path d={paths.ink(pass.pattern, from, rolling.steps)}/>
+    </Inked>
+  }
 }
 
 // The dotted line shows how the loop will be closed if it's let go here.

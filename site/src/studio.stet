@@ -1,6 +1,9 @@
 // The sheet that's being worked on, and every change that can be made to it.
 import widgets/toasts
 import ./cutter { Flaw, Smoothing }
+import ./pattern { Pattern }
+import ./pens { Pen }
+import ./rolling
 import ./shapes { Shape }
 import ./sheet { Loop, Sheet }
 import ./vector { Vector }
@@ -22,7 +25,23 @@ pub fn lay_ring(sketch: [Vector]) { cut(sketch, @sheet.shape.smoothing) }
 pub fn set_smoothing(smoothing: Smoothing) { cut(@sheet.shape.sketch.value, smoothing) }
 
 fn cut(sketch: [Vector], smoothing: Smoothing) {
-  @sheet.shape = Loop.cut(sketch, smoothing) catch flaw { return refuse(flaw) }
+  shape = Loop.cut(sketch, smoothing) catch flaw { return refuse(flaw) }
+  change(it => it.shape = shape)
 }
 
 fn refuse(flaw: Flaw) { toasts.show(flaw.advice, kind: :warning) }
+
+// Rolling the top pass over again only replays it.
+pub fn roll(pattern: Pattern, pen: Pen) {
+  if not @sheet.ends_with(pattern, pen) {
+    if @sheet.is_full() { return }
+    change(it => it.add(pattern, pen))
+  }
+
+  rolling.start(@sheet.passes.last() else return)
+}
+
+fn change(make_change: fn(edit Sheet)) {
+  rolling.put_away()
+  make_change(edit @sheet)
+}

@@ -1,0 +1,68 @@
+// The bar below the paper, which starts and stops the wheel and counts its laps.
+import icons { Icon }
+import ./bench
+import ./gearing { Gearing }
+import ./rolling
+import ./run { Speed }
+import ./sheet { most_passes }
+import ./studio
+
+live is_repeat = bench.pattern is some(pattern) and studio.sheet.ends_with(pattern, bench.pen)
+live can_roll = bench.pattern is not none and (@is_repeat or not studio.sheet.is_full())
+
+// Rolls, pauses or resumes, whichever comes next.
+pub fn go() {
+  if rolling.is_rolling { return rolling.set_paused(not rolling.is_paused) }
+  studio.roll(bench.pattern else return, bench.pen)
+}
+
+fn status(gearing: Gearing) -> Text {
+  laps = gearing.laps().with_noun("lap", "laps")
+  if rolling.is_rolling { return "Lap {rolling.whole_laps + 1} of {gearing.laps()}" }
+  if rolling.is_home { return "Home after {laps}" }
+  if @can_roll { "{laps} to come home" } else { "A sheet holds {most_passes} passes" }
+}
+
+pub view Transport() {
+  <div class="transport">
+    <button class="primary go" disabled={not rolling.is_rolling and not @can_roll} on.click={go()}>
+      if rolling.is_rolling and not rolling.is_paused {
+        <Icon name={icons.pause}/>"Pause"
+      } else {
+        <Icon name={icons.play}/>
+        if rolling.is_rolling { "Resume" } else if @is_repeat { "Replay" } else { "Roll" }
+      }
+    </button>
+    <button
+      class="icon"
+      aria-label="Finish now"
+      data-tip="Finish now"
+      disabled={not rolling.is_rolling}
+      on.click={rolling.finish()}
+    >
+      <Icon name={icons.skip_forward}/>
+    </button>
+    if bench.pattern is some(pattern) {
+      <Progress gearing={pattern.gearing()}/>
+    } else {
+      <p class="progress">"No wheel fits this loop."</p>
+    }
+    <div class="segmented" role="group" aria-label="Speed">
+      for speed in Speed.all {
+        <button aria-pressed={rolling.speed == speed} on.click={rolling.set_speed(speed)}>
+          {speed.label}
+        </button>
+      }
+    </div>
+  </div>
+}
+
+view Progress(gearing: Gearing) {
+  <div class="progress">
+    <strong id="laps" role="status" aria-busy={rolling.is_rolling}>{status(gearing)}</strong>
+    <small id="gearing">
+      "{gearing.wheel} teeth on {gearing.ring} make {gearing.petals().with_noun("petal", "petals")}"
+    </small>
+    <progress aria-label="Laps" max={gearing.steps()} value={rolling.steps}></progress>
+  </div>
+}
