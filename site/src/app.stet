@@ -2,6 +2,8 @@ import widgets/toasts
 import widgets/tooltips
 import ./hand
 import ./loop_panel { LoopPanel }
+import ./pass_list { PassList }
+import ./pen_panel { PenPanel }
 import ./stage { Stage }
 import ./transport { Transport }
 import ./wheel_panel { WheelPanel }
@@ -17,6 +19,7 @@ view Page() {
     <main>
       <div class="easel"><Stage/><Transport/></div>
       <div class="controls before"><LoopPanel/><WheelPanel/></div>
+      <div class="controls after"><PenPanel/><PassList/></div>
     </main>
     <toasts.ToastList/>
     <tooltips.Tooltips/>

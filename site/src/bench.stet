@@ -2,7 +2,7 @@
 import ./choice { Choice, Density, WheelChoice }
 import ./fit { Side }
 import ./pattern { Hole, Pattern, Shift }
-import ./pens { Pen }
+import ./pens { Ink, Nib, Pen }
 import ./rolling
 import ./studio
 
@@ -27,6 +27,8 @@ pub fn set_side(side: Side) { choose(Choice { ..@choice, side }) }
 pub fn set_wheel(wheel: WheelChoice) { choose(Choice { ..@choice, wheel, shift: 0 }) }
 pub fn set_hole(hole: Hole) { choose(Choice { ..@choice, hole }) }
 pub fn set_shift(shift: Shift) { choose(Choice { ..@choice, shift }) }
+pub fn set_ink(ink: Ink) { @pen.ink = ink }
+pub fn set_nib(nib: Nib) { @pen.nib = nib }
 
 // There's only one wheel on the paper, so changing it completes the pass that it was drawing.
 fn choose(wanted: Choice) {

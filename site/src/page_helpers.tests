@@ -39,3 +39,33 @@ pub fn roll_to_the_end(tab: BrowserTab) {
   tab.click("Roll")
   tab.click("Finish now")
 }
+
+// Lays a gold pass of 5 laps inside the circle, and then a bold blue one of 8 laps outside it.
+pub fn open_with_two_passes() -> BrowserTab {
+  tab = open_on_circle()
+  tab.click("Sparse lace")
+  tab.click("Gold ink")
+  roll_to_the_end(tab)
+  tab.click("Outside")
+  tab.click("Medium lace")
+  tab.click("Sky ink")
+  tab.click("Bold")
+  roll_to_the_end(tab)
+  tab
+}
+
+// The color, width and number of laps of each pass on the paper, from the bottom up.
+pub fn inked(tab: BrowserTab) -> List<Text> {
+  var passes = List<Text>()
+  for number in 1..=tab.count(css(".pass")) {
+    pass = ".pass:nth-of-type({number})"
+    color = tab.attribute(css(pass), "stroke") else ""
+    width = tab.attribute(css(pass), "stroke-width") else ""
+    passes.push("{color} {width} {tab.count(css("{pass} path"))}")
+  }
+
+  passes
+}
+
+pub const gold_pass = "#ffd166 1.4 5"
+pub const blue_pass = "#6cb4ff 2.6 8"

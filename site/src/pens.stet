@@ -13,7 +13,7 @@ pub table Ink | label: Str | bright: Literal | deep: Literal {
   lagoon      | "Lagoon"   | "#4fe0cb"       | "#00897f"
   sky         | "Sky"      | "#6cb4ff"       | "#1c62cf"
   violet      | "Violet"   | "#bb9bff"       | "#7239c9"
-  slate       | "Slate"    | "#eef1fa"       | "#262b40"
+  silver      | "Silver"   | "#eef1fa"       | "#4b5068"
 }
 
 pub fn Ink.on(self, paper: Paper) -> Literal {

@@ -14,7 +14,7 @@ pub fn Loop.cut(sketch: [Vector], smoothing: Smoothing) -> Loop {
 }
 
 // A pass has a ring of its own, so its ink stays when another ring is laid on the paper.
-pub data Pass { key id: Int, pattern: Pattern, pen: Pen }
+pub data Pass { key id: Int, pattern: Pattern, pen: Pen, is_hidden: Bool = false }
 
 // More than this are slow to draw, and hide each other.
 pub const most_passes = 16
@@ -30,10 +30,12 @@ pub fn Sheet.add(edit self, pattern: Pattern, pen: Pen) {
 }
 
 pub fn Sheet.ends_with(self, pattern: Pattern, pen: Pen) -> Bool {
-  @passes.last() is some(top) and top.pen == pen and top.pattern == pattern
+  @passes.last() is some(top) and not top.is_hidden and top.pen == pen and top.pattern == pattern
 }
 
-pub fn Sheet.shows(self, pattern: Pattern) -> Bool { @passes.any(pass => pass.pattern == pattern) }
+pub fn Sheet.visible(self) -> List<Pass> { @passes.filter(pass => not pass.is_hidden) }
+
+pub fn Sheet.shows(self, pattern: Pattern) -> Bool { @visible().any(pass => pass.pattern == pattern) }
 
 // How far the ring and the ink extend from the middle of the paper.
 pub fn Sheet.reach(self) -> F64 {

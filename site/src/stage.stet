@@ -55,7 +55,7 @@ pub view Stage() {
 
 // Every finished lap, and a faint preview of the next pass.
 view Ink() {
-  for pass in studio.sheet.passes {
+  for pass in studio.sheet.visible() {
     <Inked class="pass" pen={pass.pen} paper={@paper}>
       <Laps
         pattern={pass.pattern}

@@ -2,10 +2,10 @@
 import widgets/toasts
 import ./cutter { Flaw, Smoothing }
 import ./pattern { Pattern }
-import ./pens { Pen }
+import ./pens { Ink, Paper, Pen }
 import ./rolling
 import ./shapes { Shape }
-import ./sheet { Loop, Sheet }
+import ./sheet { Loop, Pass, Sheet }
 import ./vector { Vector }
 
 pub var sheet = Sheet {
@@ -39,6 +39,16 @@ pub fn roll(pattern: Pattern, pen: Pen) {
   }
 
   rolling.start(@sheet.passes.last() else return)
+}
+
+pub fn set_paper(paper: Paper) { change(it => it.paper = paper) }
+pub fn restack(passes: [Pass]) { change(it => it.passes = passes) }
+pub fn delete(id: Int) { change(it => it.passes.retain(pass => pass.id != id)) }
+pub fn recolor(id: Int, ink: Ink) { change_pass(id, pass => pass.pen.ink = ink) }
+pub fn set_hidden(id: Int, is_hidden: Bool) { change_pass(id, pass => pass.is_hidden = is_hidden) }
+
+fn change_pass(id: Int, make_change: fn(edit Pass)) {
+  change(it => if edit it.passes.first_where(pass => pass.id == id) is some(pass) { make_change(edit pass) })
 }
 
 fn change(make_change: fn(edit Sheet)) {
