@@ -105,7 +105,7 @@ main {
 }
 
 .reading {
-  flex: 0 0 2rem;
+  flex: 0 0 2.4rem;
   color: var(--muted-foreground);
   font-variant-numeric: tabular-nums;
   text-align: end;

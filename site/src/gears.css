@@ -11,7 +11,8 @@
   stroke-dasharray: 5 7;
 }
 
-.wheel-body {
+.wheel-body,
+.arm {
   fill: color-mix(in srgb, var(--plastic) 28%, color-mix(in srgb, var(--paper) 55%, transparent));
   stroke: var(--plastic);
   stroke-width: 1.4;

@@ -10,6 +10,7 @@ import ./vector { Vector }
 
 const tooth_height = 2.7
 const band_width = 17.0
+const pen_radius = 5.5
 const growing_ms = 800.0
 
 // A wheel starts with a tooth in one of the ring's gaps.
@@ -83,7 +84,10 @@ pub view WheelGear(pattern: Pattern, steps: Size, color: Literal) {
     transform="translate({@pose.hub.x.round_to(2)} {@pose.hub.y.round_to(2)}) rotate({@pose.angle.to_degrees().round_to(2)})"
   >
     <WheelBody teeth={pattern.setup.wheel} radius={pattern.wheel_radius()}/>
-    <circle class="pen" cx={pattern.hole_radius()} r="5.5" fill={color}/>
+    if pattern.hole_radius() + pen_radius > pattern.wheel_radius() {
+      <path class="arm" d="M0 -4L{pattern.hole_radius()} -8a8 8 0 0 1 0 16L0 4a4 4 0 0 1 0 -8Z"/>
+    }
+    <circle class="pen" cx={pattern.hole_radius()} r={pen_radius} fill={color}/>
   </g>
 }
 

@@ -5,8 +5,9 @@ import ./gearing { Gearing, WheelTeeth, largest_wheel, steps_per_tooth }
 import ./ring { Ring, radius_per_tooth }
 import ./vector { Bounds, Vector }
 
-// How far the pen hole is from the wheel's hub to its rim, as a percentage.
-pub type Hole = Int where 20 <= it <= 90
+// How far the pen hole is from the wheel's hub, as a percentage of its radius. Past the rim it's on
+// an arm that swings over the ring, and the tip of each petal becomes a little loop.
+pub type Hole = Int where 20 <= it <= 150
 
 // How many teeth along the ring the wheel starts.
 pub type Shift = Int where 0 <= it < largest_wheel
@@ -60,4 +61,4 @@ fn Pattern.hub_bounds(self, margin: F64) -> Bounds {
 }
 
 pub fn Pattern.ink_bounds(self) -> Bounds { @hub_bounds(@hole_radius()) }
-pub fn Pattern.wheel_bounds(self) -> Bounds { @hub_bounds(@wheel_radius()) }
+pub fn Pattern.wheel_bounds(self) -> Bounds { @hub_bounds(max(@wheel_radius(), @hole_radius())) }

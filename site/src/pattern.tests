@@ -33,7 +33,7 @@ test "a wheel that's too large makes no pattern" {
 // as the wheel, which is over 12 units in two steps.
 test "on a lumpy ring, the wheel rolls without slipping and the ink stays in its bounds" {
   ring = cutter.cut(Shape.puddle.sketch(), cutter.usual_smoothing)
-  pattern = pattern_on(ring, Setup { side: each(Side.all), wheel: 23, hole: 90 })
+  pattern = pattern_on(ring, Setup { side: each(Side.all), wheel: 23, hole: each(90, 150) })
   bounds = pattern.ink_bounds()
   for steps in 1..1000 {
     (before, now, after) = (pattern.pose(steps - 1), pattern.pose(steps), pattern.pose(steps + 1))

@@ -9,11 +9,18 @@ pub view PenPanel() {
       <h2 id="pen-title">"Pen"</h2>
       <div class="segmented" role="group" aria-label="Nib">
         for nib in Nib.all {
-          <button aria-pressed={bench.pen.nib == nib} on.click={bench.set_nib(nib)}>{nib.label}</button>
+          <button aria-pressed={bench.pen.nib == nib} on.click={bench.set_nib(nib)}>
+            {nib.label}
+          </button>
         }
       </div>
     </header>
-    <div class="inks" role="group" aria-label="Ink" style.background-color={studio.sheet.paper.color}>
+    <div
+      class="inks"
+      role="group"
+      aria-label="Ink"
+      style.background-color={studio.sheet.paper.color}
+    >
       for ink in Ink.all {
         <button
           class="plain"
@@ -29,7 +36,9 @@ pub view PenPanel() {
       <span id="paper-title">"Paper"</span>
       <div class="segmented" role="group" aria-labelledby="paper-title">
         for paper in Paper.all {
-          <button aria-pressed={studio.sheet.paper == paper} on.click={studio.set_paper(paper)}>{paper.label}</button>
+          <button aria-pressed={studio.sheet.paper == paper} on.click={studio.set_paper(paper)}>
+            {paper.label}
+          </button>
         }
       </div>
     </div>

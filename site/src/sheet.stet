@@ -35,7 +35,9 @@ pub fn Sheet.ends_with(self, pattern: Pattern, pen: Pen) -> Bool {
 
 pub fn Sheet.visible(self) -> List<Pass> { @passes.filter(pass => not pass.is_hidden) }
 
-pub fn Sheet.shows(self, pattern: Pattern) -> Bool { @visible().any(pass => pass.pattern == pattern) }
+pub fn Sheet.shows(self, pattern: Pattern) -> Bool {
+  @visible().any(pass => pass.pattern == pattern)
+}
 
 // How far the ring and the ink extend from the middle of the paper.
 pub fn Sheet.reach(self) -> F64 {

@@ -48,7 +48,9 @@ pub fn recolor(id: Int, ink: Ink) { change_pass(id, pass => pass.pen.ink = ink) 
 pub fn set_hidden(id: Int, is_hidden: Bool) { change_pass(id, pass => pass.is_hidden = is_hidden) }
 
 fn change_pass(id: Int, make_change: fn(edit Pass)) {
-  change(it => if edit it.passes.first_where(pass => pass.id == id) is some(pass) { make_change(edit pass) })
+  change(it => if edit it.passes.first_where(pass => pass.id == id) is some(pass) {
+    make_change(edit pass)
+  })
 }
 
 fn change(make_change: fn(edit Sheet)) {

@@ -110,13 +110,13 @@ view Sliders(pattern: Pattern) {
     />
     <span class="reading">{@setup.wheel}</span>
   </label>
-  <label class="slider" data-tip="How far the pen is from the wheel's middle to its rim">
+  <label class="slider" data-tip="Past 100%, the pen reaches over the rim and draws loops">
     <span>"Pen hole"</span>
     <input
       type="range"
       aria-label="Pen hole"
       min="20"
-      max="90"
+      max="150"
       value={@setup.hole}
       on.input={bench.set_hole(value)}
     />

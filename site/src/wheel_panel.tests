@@ -54,3 +54,12 @@ test "the shift stops short of the next petal" {
   tab.click("Dense lace")
   expect tab.value("Shift") == "0" and tab.is_disabled("Shift")
 }
+
+test "a pen hole beyond the rim gets an arm" {
+  tab = open_tab("/")
+  tab.type("Teeth", "30")
+  tab.type("Pen hole", "80")
+  expect tab.attribute(css(".pen"), "cx") == "48" and tab.count(css(".arm")) == 0
+  tab.type("Pen hole", "150")
+  expect tab.attribute(css(".pen"), "cx") == "90" and tab.count(css(".arm")) == 1
+}
