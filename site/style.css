@@ -38,6 +38,12 @@ body {
   margin: 2px 0 0;
 }
 
+.toolbar {
+  display: flex;
+  align-items: center;
+  gap: 4px;
+}
+
 main {
   display: grid;
   grid-template: "before easel after" / 296px var(--easel) 296px;

@@ -1,20 +1,22 @@
 import widgets/toasts
 import widgets/tooltips
-import ./hand
+import ./commands
 import ./loop_panel { LoopPanel }
 import ./pass_list { PassList }
 import ./pen_panel { PenPanel }
 import ./stage { Stage }
+import ./toolbar { Toolbar }
 import ./transport { Transport }
 import ./wheel_panel { WheelPanel }
 
 view Page() {
-  <div class="app" on.keydown.escape={hand.let_go()}>
+  <div class="app" on.keydown={commands.press(event)}>
     <header class="masthead">
       <hgroup>
         <h1>"Gears Around Any Shape"</h1>
         <p>"Draw a lumpy loop. It grows teeth, and a little wheel spins lace around it."</p>
       </hgroup>
+      <Toolbar/>
     </header>
     <main>
       <div class="easel"><Stage/><Transport/></div>

@@ -1,4 +1,5 @@
 // The sheet that's being worked on, and every change that can be made to it.
+import extra/undo { History }
 import widgets/toasts
 import ./cutter { Flaw, Smoothing }
 import ./pattern { Pattern }
@@ -14,19 +15,32 @@ pub var sheet = Sheet {
   },
 }
 
+var history = History<Sheet>.new(max_steps: 200)
+
+// However many moves of the Smoothing slider come in a row, they're undone as one.
+var was_smoothed_last = false
+
 pub live ring = @sheet.shape.ring
+pub live can_undo = @history.can_undo()
+pub live can_redo = @history.can_redo()
 
 pub fn draw_loop(stroke: [Vector]) {
   sketch = cutter.closed(stroke) catch flaw { return refuse(flaw) }
   lay_ring(sketch)
 }
 
-pub fn lay_ring(sketch: [Vector]) { cut(sketch, @sheet.shape.smoothing) }
-pub fn set_smoothing(smoothing: Smoothing) { cut(@sheet.shape.sketch.value, smoothing) }
-
-fn cut(sketch: [Vector], smoothing: Smoothing) {
-  shape = Loop.cut(sketch, smoothing) catch flaw { return refuse(flaw) }
+pub fn lay_ring(sketch: [Vector]) {
+  shape = Loop.cut(sketch, @sheet.shape.smoothing) catch flaw { return refuse(flaw) }
   change(it => it.shape = shape)
+}
+
+pub fn set_smoothing(smoothing: Smoothing) {
+  shape = Loop.cut(@sheet.shape.sketch.value, smoothing) catch flaw { return refuse(flaw) }
+  if @was_smoothed_last { @history.undo(edit @sheet) }
+  @history.record(@sheet)
+  @sheet.shape = shape
+  settle()
+  @was_smoothed_last = true
 }
 
 fn refuse(flaw: Flaw) { toasts.show(flaw.advice, kind: :warning) }
@@ -41,6 +55,7 @@ pub fn roll(pattern: Pattern, pen: Pen) {
   rolling.start(@sheet.passes.last() else return)
 }
 
+pub fn clear() { change(it => it.passes.clear()) }
 pub fn set_paper(paper: Paper) { change(it => it.paper = paper) }
 pub fn restack(passes: [Pass]) { change(it => it.passes = passes) }
 pub fn delete(id: Int) { change(it => it.passes.retain(pass => pass.id != id)) }
@@ -54,6 +69,24 @@ fn change_pass(id: Int, make_change: fn(edit Pass)) {
 }
 
 fn change(make_change: fn(edit Sheet)) {
+  var changed = @sheet
+  make_change(edit changed)
+  if changed == @sheet { return }
+  @history.record(@sheet)
+  @sheet = changed
+  settle()
+}
+
+pub fn undo() {
+  if @history.undo(edit @sheet) { settle() }
+}
+
+pub fn redo() {
+  if @history.redo(edit @sheet) { settle() }
+}
+
+// This follows every change to the sheet.
+fn settle() {
   rolling.put_away()
-  make_change(edit @sheet)
+  @was_smoothed_last = false
 }

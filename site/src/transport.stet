@@ -37,6 +37,7 @@ pub view Transport() {
       class="icon"
       aria-label="Finish now"
       data-tip="Finish now"
+      data-tip-keys="F"
       disabled={not rolling.is_rolling}
       on.click={rolling.finish()}
     >

@@ -1,0 +1,29 @@
+// The buttons that act on the whole sheet.
+import icons { Icon }
+import ./studio
+
+pub view Toolbar() {
+  <div class="toolbar">
+    <button
+      class="ghost icon"
+      aria-label="Undo"
+      data-tip="Undo"
+      disabled={not studio.can_undo}
+      on.click={studio.undo()}
+    >
+      <Icon name={icons.undo_2}/>
+    </button>
+    <button
+      class="ghost icon"
+      aria-label="Redo"
+      data-tip="Redo"
+      disabled={not studio.can_redo}
+      on.click={studio.redo()}
+    >
+      <Icon name={icons.redo_2}/>
+    </button>
+    <button class="ghost" disabled={studio.sheet.passes.is_empty()} on.click={studio.clear()}>
+      <Icon name={icons.eraser}/>"Clear"
+    </button>
+  </div>
+}
