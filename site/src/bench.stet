@@ -6,8 +6,12 @@ import ./pens { Ink, Nib, Pen }
 import ./rolling
 import ./studio
 
-var choice = Choice { side: :inside, wheel: :suggested(:medium), hole: 80 }
-pub var pen = Pen { ink: :gold }
+// They start out as they were for the sheet's top pass.
+var choice = studio.sheet.passes.last()
+    .map(top => Choice.of(top.pattern.setup, top.pattern.ring.value))
+  else Choice { side: :inside, wheel: :suggested(:medium), hole: 90 }
+
+pub var pen = studio.sheet.passes.last()?.pen else Pen { ink: :gold }
 
 // This is none if the ring takes no wheel on either side.
 pub live pattern = pattern_for(@choice)

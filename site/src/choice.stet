@@ -41,8 +41,17 @@ pub type WheelChoice = suggested(Density) | exactly(WheelTeeth)
 
 pub data Choice { side: Side, wheel: WheelChoice, hole: Hole, shift: Shift = 0 }
 
-pub fn Choice.of(setup: Setup) -> Choice {
-  Choice { side: setup.side, wheel: :exactly(setup.wheel), hole: setup.hole, shift: setup.shift }
+// The choice that leads to this setup, by way of a suggestion if there's one that does.
+pub fn Choice.of(setup: Setup, ring: Ring) -> Choice {
+  density = density_of(ring, setup.wheel)
+  is_suggested = suggestion(ring, setup.side, density) == setup.wheel
+  wheel = if is_suggested {
+    WheelChoice.suggested(density)
+  } else {
+    WheelChoice.exactly(setup.wheel)
+  }
+
+  Choice { side: setup.side, wheel, hole: setup.hole, shift: setup.shift }
 }
 
 table opposite(side: Side) -> Side {

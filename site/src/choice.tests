@@ -32,3 +32,8 @@ test "a side that takes no wheel gives way to the other" {
   choice = Choice { side: :inside, wheel: :exactly(20), hole: 70 }
   expect choice.fitted_to(sliver) == Setup { side: :outside, wheel: 20, hole: 70 }
 }
+
+test "a setup is remembered as a suggestion only if it's one" {
+  expect Choice.of(Setup { side: :inside, wheel: 23, hole: 70 }, oval()).wheel == :suggested(:dense)
+  expect Choice.of(Setup { side: :inside, wheel: 29, hole: 70 }, oval()).wheel == :exactly(29)
+}

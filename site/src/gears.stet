@@ -2,6 +2,7 @@
 import math { tau }
 import ./fit { Side }
 import ./gearing { largest_wheel, steps_per_tooth }
+import ./motion
 import ./paths
 import ./pattern { Pattern }
 import ./ring { Ring, radius_per_tooth }
@@ -54,7 +55,7 @@ pub view RingGear(shape: Loop, side: Side) {
   task grow_teeth {
     restart on shape.sketch
 
-    if Window.matches_media("(prefers-reduced-motion: reduce)") { return }
+    if motion.is_unwanted() { return }
     @grown = 0.0
     start = await Window.next_frame()
     while @grown < 1.0 {

@@ -1,4 +1,5 @@
 // The line that a pen draws when a wheel is rolled all the way home.
+import json { Json }
 import math { tau }
 import ./fit { Side }
 import ./gearing { Gearing, WheelTeeth, largest_wheel, steps_per_tooth }
@@ -12,7 +13,7 @@ pub type Hole = Int where 20 <= it <= 150
 // How many teeth along the ring the wheel starts.
 pub type Shift = Int where 0 <= it < largest_wheel
 
-pub data Setup { side: Side, wheel: WheelTeeth, hole: Hole, shift: Shift = 0 }
+pub data Setup is Json { side: Side, wheel: WheelTeeth, hole: Hole, shift: Shift = 0 }
 
 // There's no such thing as a pattern whose wheel is too large for its ring.
 pub type Pattern { pub readonly ring: Frozen<Ring>, pub readonly setup: Setup }

@@ -1,4 +1,5 @@
 // The pens and papers. Each ink has a bright shade for dark paper, and a deep one for light.
+import json { Json }
 
 pub table Paper | label: Str | color: Literal {
   midnight      | "Midnight" | "#12172b"
@@ -29,7 +30,7 @@ pub table Nib | label: Str | width: F64 {
   bold        | "Bold"     | 2.6
 }
 
-pub data Pen { ink: Ink, nib: Nib = :regular }
+pub data Pen is Json { ink: Ink, nib: Nib = :regular }
 
 // The ink is a little sheer, so that it builds up where it crosses itself.
 pub const ink_opacity = 0.8

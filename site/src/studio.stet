@@ -1,19 +1,27 @@
 // The sheet that's being worked on, and every change that can be made to it.
+import storage
 import extra/undo { History }
 import widgets/toasts
 import ./cutter { Flaw, Smoothing }
+import ./example
+import ./motion
 import ./pattern { Pattern }
 import ./pens { Ink, Paper, Pen }
 import ./rolling
-import ./shapes { Shape }
+import ./saved { SavedSheet }
 import ./sheet { Loop, Pass, Sheet }
 import ./vector { Vector }
 
-pub var sheet = Sheet {
-  shape: Loop.cut(Shape.puddle.sketch(), cutter.usual_smoothing) catch _ {
-    panic("a puddle makes a ring")
-  },
-}
+var example = example.sheet()
+
+live store = storage.slot(
+  "sheet",
+  SavedSheet.of(@example),
+  from_text: saved.read,
+  on.outside_change: take_other_tabs_sheet(),
+)
+
+pub var sheet = stored_sheet()
 
 var history = History<Sheet>.new(max_steps: 200)
 
@@ -24,14 +32,40 @@ pub live ring = @sheet.shape.ring
 pub live can_undo = @history.can_undo()
 pub live can_redo = @history.can_redo()
 
+pub live is_example = @sheet.passes == @example.passes
+
+fn stored_sheet() -> Sheet { @store.found?.restored() else @example }
+
+task greet {
+  if @store.is_unreadable {
+    toasts.show("Your last sheet couldn't be read, so here is the example.", kind: :warning)
+  }
+
+  if @store.found is none and not motion.is_unwanted() {
+    rolling.start(@sheet.passes.last() else return)
+  }
+}
+
+fn take_other_tabs_sheet() {
+  rolling.put_away()
+  @history.clear()
+  @was_smoothed_last = false
+  @sheet = stored_sheet()
+}
+
 pub fn draw_loop(stroke: [Vector]) {
   sketch = cutter.closed(stroke) catch flaw { return refuse(flaw) }
   lay_ring(sketch)
 }
 
+// The example's lace makes way for a new loop, but someone's own is left for them to build on.
 pub fn lay_ring(sketch: [Vector]) {
   shape = Loop.cut(sketch, @sheet.shape.smoothing) catch flaw { return refuse(flaw) }
-  change(it => it.shape = shape)
+  clears = @is_example
+  change(it => {
+    it.shape = shape
+    if clears { it.passes.clear() }
+  })
 }
 
 pub fn set_smoothing(smoothing: Smoothing) {
@@ -89,4 +123,5 @@ pub fn redo() {
 fn settle() {
   rolling.put_away()
   @was_smoothed_last = false
+  @store.set(SavedSheet.of(@sheet))
 }

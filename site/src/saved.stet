@@ -1,0 +1,77 @@
+// A sheet as it's kept in the browser. A ring is saved as its points, so that old lace doesn't
+// change if the cutter does, and is measured afresh when it's read, so that no saved text can bring
+// in a wheel that doesn't fit.
+import json { Json }
+import ./cutter { Smoothing }
+import ./fit { Coordinate, grains_per_unit }
+import ./pattern { Pattern, Setup }
+import ./pens { Paper, Pen }
+import ./ring { Ring }
+import ./sheet { Loop, Pass, Sheet, most_passes }
+import ./vector { Vector }
+
+// Passes share their rings, and name them by their places in `rings`. The first is the one that's
+// lying on the paper.
+pub data SavedSheet is Json {
+  paper: Paper,
+  sketch: List<(Int, Int)>,
+  smoothing: Smoothing,
+  rings: List<List<(Coordinate, Coordinate)>>,
+  passes: List<SavedPass>,
+}
+
+pub data SavedPass is Json { ring: Size, setup: Setup, pen: Pen, is_hidden: Bool = false }
+
+pub fn SavedSheet.of(sheet: Sheet) -> SavedSheet {
+  var rings: List<Frozen<Ring>> = [sheet.shape.ring], passes = List<SavedPass>()
+  for pass in sheet.passes {
+    ring = rings.find(pass.pattern.ring) else rings.size
+    if ring == rings.size { rings.push(pass.pattern.ring) }
+    passes.push(SavedPass {
+      ring,
+      setup: pass.pattern.setup,
+      pen: pass.pen,
+      is_hidden: pass.is_hidden,
+    })
+  }
+
+  SavedSheet {
+    paper: sheet.paper,
+    sketch: sheet.shape.sketch.value.map(
+      point => (point.x.to_int_clamped(), point.y.to_int_clamped())
+    ),
+    smoothing: sheet.shape.smoothing,
+    rings: rings.map(ring => ring.stations.map(station => (station.x, station.y))),
+    passes,
+  }
+}
+
+// Returns none if it isn't a sheet that the page could have made.
+pub fn SavedSheet.restored(self) -> Sheet? {
+  if @passes.size > most_passes { return none }
+  var rings = List<Frozen<Ring>>(), passes = List<Pass>()
+  for points in @rings {
+    rings.push(
+      Frozen.of(try Ring.through(points.map(((x, y)) => vector_of(x, y) / F64(grains_per_unit))))
+    )
+  }
+
+  for index, pass in @passes {
+    pattern = try Pattern.of(try rings.get(pass.ring), pass.setup)
+    passes.push(Pass { id: index + 1, pattern, pen: pass.pen, is_hidden: pass.is_hidden })
+  }
+
+  sketch = Frozen.of(@sketch.map(((x, y)) => vector_of(x, y)))
+  Sheet {
+    shape: Loop { sketch, smoothing: @smoothing, ring: try rings.first() },
+    paper: @paper,
+    passes,
+  }
+}
+
+fn vector_of(x: Int, y: Int) -> Vector { Vector { x: F64(x), y: F64(y) } }
+
+pub fn read(text: Str) -> SavedSheet? {
+  saved = try json.try_decode<SavedSheet>(text)
+  if saved.restored() is none { none } else { saved }
+}

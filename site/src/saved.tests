@@ -1,0 +1,32 @@
+import ./example
+import ./shapes { Shape }
+
+// The example's passes, and then one on a heart, with a star lying on the paper.
+fn with_three_rings() -> Sheet {
+  var sheet = example.sheet()
+  heart = Loop.cut(Shape.heart.sketch(), 20)
+  setup = Setup { side: :outside, wheel: 18, hole: 120, shift: 1 }
+  sheet.add(Pattern.of(heart.ring, setup) else panic("it fits"), Pen { ink: :sky, nib: :bold })
+  sheet.passes[1].is_hidden = true
+  Sheet { ..sheet, shape: Loop.cut(Shape.star.sketch(), 40), paper: :cream }
+}
+
+test "a sheet reads back just as it was, and each ring is saved once" {
+  sheet = with_three_rings()
+  saved = SavedSheet.of(sheet)
+  expect saved.rings.size == 3
+  expect read(json.encode(saved))?.restored() == sheet
+}
+
+test "a sheet that the page couldn't have made isn't read" {
+  var saved = SavedSheet.of(with_three_rings())
+  match each(0..5) {
+    0 => saved.passes[0].setup.wheel = 64
+    1 => saved.passes[0].ring = 3
+    2 => saved.rings[1].truncate(200)
+    3 => saved.rings.clear()
+    else => saved.passes = List.filled(17, saved.passes[0])
+  }
+
+  expect read(json.encode(saved)) is none
+}

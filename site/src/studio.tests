@@ -1,0 +1,77 @@
+import test_tabs { css, open_blank_tab, open_tab, wait }
+import ./page_helpers {
+  blue_pass, gold_pass, inked, laps, open_on_circle, open_with_two_passes, ring_teeth,
+}
+
+with test_tabs
+
+test "a first visit shows the example, with its last pass being drawn" {
+  tab = open_tab("/")
+  expect tab.count(css(".pass")) == 4
+  expect laps(tab) == "Lap 1 of 17"
+}
+
+test "nothing moves by itself for someone who has asked for less motion" {
+  tab = open_blank_tab()
+  tab.set_reduced_motion(true)
+  tab.visit("/")
+  expect tab.is_visible("Replay") and tab.count(css(".pass:nth-of-type(4) path")) == 17
+}
+
+test "a new loop clears the example away, but never someone's own ink" {
+  expect inked(open_on_circle()) == []
+  tab = open_with_two_passes()
+  tab.click("Star")
+  expect inked(tab) == [gold_pass, blue_pass]
+}
+
+test "the sheet is still there after a reload, with the last wheel and pen set out" {
+  tab = open_with_two_passes()
+  last_lap = tab.attribute(css(".pass:nth-of-type(2) path:last-of-type"), "d")
+  tab.reload()
+  expect inked(tab) == [gold_pass, blue_pass] and ring_teeth(tab) == "156 teeth"
+  expect tab.attribute(css(".pass:nth-of-type(2) path:last-of-type"), "d") == last_lap
+  expect tab.is_visible("Replay") and tab.value("Teeth") == "32"
+}
+
+test "a reload in mid-pass keeps the whole pass, and one after Undo doesn't" {
+  tab = open_on_circle()
+  tab.click("Sparse lace")
+  tab.click("Roll")
+  is_undone = each(false, true)
+  if is_undone { tab.click("Undo") }
+  tab.reload()
+  expect inked(tab) == if is_undone { [] } else { [gold_pass] }
+}
+
+test "two tabs work on one sheet, and neither can undo the other's work" {
+  first = open_with_two_passes()
+  second = open_tab("/")
+  first.click("Replay")
+  second.click("Delete pass 2")
+  wait(100ms)
+  expect inked(first) == [gold_pass]
+  expect first.is_disabled("Undo") and first.count(css(".wet path")) == 0
+  first.click("Roll")
+  wait(100ms)
+  expect inked(second) == [gold_pass, blue_pass]
+}
+
+test "a damaged save gives way to the example, and is set aside" {
+  tab = open_on_circle()
+  tab.store(:local, "sheet", `{"paper":"cream"}`)
+  tab.reload()
+  expect tab.is_visible("Your last sheet couldn't be read, so here is the example.")
+  expect tab.count(css(".pass")) == 4
+  tab.click("Star")
+  expect tab.stored(:local, "sheet.unread") == `{"paper":"cream"}`
+}
+
+test "drawing goes on when the browser's storage is full" {
+  tab = open_on_circle()
+  tab.set_storage_full(true)
+  tab.click("Sparse lace")
+  tab.click("Roll")
+  tab.click("Finish now")
+  expect inked(tab) == [gold_pass]
+}
