@@ -116,3 +116,21 @@ main {
   font-variant-numeric: tabular-nums;
   text-align: end;
 }
+
+.picture {
+  display: block;
+  width: 100%;
+  aspect-ratio: 1;
+}
+
+dialog > header {
+  display: flex;
+  align-items: center;
+  justify-content: space-between;
+}
+
+dialog h2 {
+  margin: 0;
+  font-family: var(--font-heading);
+  font-size: 1.3rem;
+}

@@ -2,6 +2,8 @@
 import ./paths
 import ./pattern { Pattern }
 import ./pens { Paper, Pen, ink_opacity }
+import ./picture
+import ./sheet { Sheet }
 
 // Whatever paths are put in here are drawn with this pen.
 pub view Inked(pen: Pen, paper: Paper, children: view(), ...g) {
@@ -21,4 +23,18 @@ pub view Laps(pattern: Pattern, count: Int? = none) {
   live laps = paths.laps(pattern)
 
   for index, path in @laps[..count else @laps.size] key index { <path d={path}/> }
+}
+
+pub view Picture(sheet: Sheet) {
+  <svg
+    class="picture"
+    viewBox={picture.frame(sheet).view_box()}
+    style.background-color={sheet.paper.color}
+    role="img"
+    aria-label="Lace in {sheet.visible().size.with_noun("pass", "passes")}"
+  >
+    for pass in sheet.visible() {
+      <Inked pen={pass.pen} paper={sheet.paper}><Laps pattern={pass.pattern}/></Inked>
+    }
+  </svg>
 }

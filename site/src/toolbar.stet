@@ -1,8 +1,11 @@
 // The buttons that act on the whole sheet.
 import icons { Icon }
+import ./save_dialog { SaveDialog }
 import ./studio
 
 pub view Toolbar() {
+  var is_saving = false
+
   <div class="toolbar">
     <button
       class="ghost icon"
@@ -25,5 +28,9 @@ pub view Toolbar() {
     <button class="ghost" disabled={studio.sheet.passes.is_empty()} on.click={studio.clear()}>
       <Icon name={icons.eraser}/>"Clear"
     </button>
+    <button disabled={studio.sheet.visible().is_empty()} on.click={@is_saving = true}>
+      <Icon name={icons.download}/>"Save"
+    </button>
   </div>
+  if @is_saving { <SaveDialog on.close={@is_saving = false}/> }
 }

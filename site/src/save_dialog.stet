@@ -1,0 +1,29 @@
+// A close look at the finished lace, and the ways to take it away.
+import icons { Icon }
+import extra/zoomable { Zoomable }
+import widgets/dialog
+import ./downloads { download_png, download_svg }
+import ./lace { Picture }
+import ./studio
+
+pub view SaveDialog(on.close) {
+  <dialog.Dialog class="saving" aria-labelledby="save-title" on.close={on.close()}>
+    <header>
+      <h2 id="save-title">"Your lace"</h2>
+      <button class="ghost icon" aria-label="Close" on.click={on.close()}>
+        <Icon name={icons.x}/>
+      </button>
+    </header>
+    <Zoomable class="print" label="Your lace" wheel_zooms={true}>
+      <Picture sheet={studio.sheet}/>
+    </Zoomable>
+    <footer>
+      <button on.click={download_svg(studio.sheet)}>
+        <Icon name={icons.spline}/>"Download SVG"
+      </button>
+      <button class="primary" on.click={await download_png(studio.sheet)}>
+        <Icon name={icons.download}/>"Download PNG"
+      </button>
+    </footer>
+  </dialog.Dialog>
+}

@@ -1,0 +1,50 @@
+import test_tabs { becomes_true, css }
+import ./page_helpers { open_on_circle, open_with_two_passes }
+
+with test_tabs
+
+test "there's nothing to save until some ink shows" { expect open_on_circle().is_disabled("Save") }
+
+// The ring is up to 312.2 from the middle, so the outer pass reaches 312.2 + 64 + 95% of 64, and
+// the frame is 14% wider.
+test "the SVG has the laps that are on the paper, in order, and nothing else" {
+  tab = open_with_two_passes()
+  first_lap = tab.attribute(css(".pass:nth-of-type(1) path:first-of-type"), "d") else "missing"
+  tab.click("Save")
+  expect tab.count(css(".picture path")) == 13
+  tab.click("Download SVG")
+  [file] = tab.downloads() else panic("one download")
+  svg = file.text()
+  expect file.name == "lace.svg"
+  expect svg.starts_with(`<svg xmlns="http://www.w3.org/2000/svg" viewBox="-499 -499 997 997"`)
+  expect svg.contains(`fill="#12172b"`) and svg.contains(first_lap) and svg.ends_with("</svg>")
+  [_, gold, blue] = svg.split_text("<g ").list() else panic("two passes")
+  expect gold.starts_with(`fill="none" stroke="#ffd166" stroke-width="1.4"`)
+  expect blue.starts_with(`fill="none" stroke="#6cb4ff" stroke-width="2.6"`)
+  expect [gold, blue].map(pass => pass.lines().count(line => line.starts_with("<path"))) == [5, 8]
+}
+
+test "a hidden pass isn't saved, and one that's still being drawn is saved whole" {
+  tab = open_with_two_passes()
+  tab.click("Hide pass 1")
+  tab.click("Replay")
+  tab.click("Save")
+  tab.click("Download SVG")
+  expect tab.downloads()[0].text().lines().count(line => line.starts_with("<path")) == 8
+}
+
+test "the PNG is 2400 pixels square, and has more in it for each pass" {
+  tab = open_with_two_passes()
+  for count in 1..=2 {
+    tab.click("Save")
+    tab.click("Download PNG")
+    expect becomes_true(20s, () => tab.downloads().size == count)
+    tab.click("Close")
+    tab.click("Hide pass {count}")
+  }
+
+  [both, one] = tab.downloads() else panic("two downloads")
+  expect both.name == "lace.png" and both.body[1..4] == "PNG".bytes
+  expect both.body.be32(16) == 2400 and both.body.be32(20) == 2400
+  expect both.body.size > one.body.size > 200_000
+}
