@@ -6,12 +6,8 @@ import ./pens { Ink, Nib, Pen }
 import ./rolling
 import ./studio
 
-// They start out as they were for the sheet's top pass.
-var choice = studio.sheet.passes.last()
-    .map(top => Choice.of(top.pattern.setup, top.pattern.ring.value))
-  else Choice { side: :inside, wheel: :suggested(:medium), hole: 90 }
-
-pub var pen = studio.sheet.passes.last()?.pen else Pen { ink: :gold }
+var choice = last_choice()
+pub var pen = last_pen()
 
 // This is none if the ring takes no wheel on either side.
 pub live pattern = pattern_for(@choice)
@@ -39,3 +35,17 @@ fn choose(wanted: Choice) {
   if pattern_for(wanted) != @pattern { rolling.put_away() }
   @choice = wanted
 }
+
+// Sets out the wheel and the pen of the sheet's top pass.
+pub fn set_out_as_before() {
+  choose(last_choice())
+  @pen = last_pen()
+}
+
+fn last_choice() -> Choice {
+  top = studio.sheet.passes.last()
+    else return Choice { side: :inside, wheel: :suggested(:medium), hole: 95 }
+  Choice.of(top.pattern.setup, top.pattern.ring.value)
+}
+
+fn last_pen() -> Pen { studio.sheet.passes.last()?.pen else Pen { ink: :gold } }

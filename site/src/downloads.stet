@@ -6,29 +6,33 @@ import ./pens { ink_opacity }
 import ./picture
 import ./sheet { Sheet }
 
-const png_size = 2400
+const download_size = 2400
 
 pub fn download_svg(sheet: Sheet) {
   Files.download(File([picture.svg(sheet)], "lace.svg", type: "image/svg+xml"))
 }
 
 pub fn download_png(sheet: Sheet) {
-  canvas = OffscreenCanvas(png_size, png_size)
-  paint(sheet, canvas.get_context("2d") else return apologize())
-  png = await canvas.convert_to_blob(type: "image/png") catch _ { return apologize() }
-  Files.download(File([png], "lace.png", type: "image/png"))
+  bytes = await png(sheet, download_size)
+    else return toasts.show("This browser couldn't make the PNG. Try the SVG.", kind: :error)
+  Files.download(Files.from_bytes("lace.png", "image/png", bytes))
 }
 
-fn apologize() {
-  toasts.show("This browser couldn't make the PNG. Try the SVG.", kind: :error)
+// The picture at this many pixels square, or none if the browser can't make it.
+pub fn png(sheet: Sheet, size: Int) -> List<u8>? {
+  canvas = OffscreenCanvas(size, size)
+  paint(sheet, try canvas.get_context("2d"), size)
+  blob = await canvas.convert_to_blob(type: "image/png") catch _ { return none }
+  buffer = await blob.array_buffer() catch _ { return none }
+  buffer.list()
 }
 
-fn paint(sheet: Sheet, brush: OffscreenCanvasRenderingContext2D) {
+fn paint(sheet: Sheet, brush: OffscreenCanvasRenderingContext2D, size: Int) {
   brush.fill_style = sheet.paper.color
-  brush.fill_rect(0, 0, png_size, png_size)
+  brush.fill_rect(0, 0, size, size)
 
   frame = picture.frame(sheet)
-  brush.scale(F64(png_size) / frame.size, F64(png_size) / frame.size)
+  brush.scale(F64(size) / frame.size, F64(size) / frame.size)
   brush.translate(-frame.left, -frame.top)
   brush.global_alpha = ink_opacity
   for pass in sheet.visible() {

@@ -2,11 +2,14 @@
 import icons { Icon }
 import extra/zoomable { Zoomable }
 import widgets/dialog
+import ./album
 import ./downloads { download_png, download_svg }
 import ./lace { Picture }
 import ./studio
 
 pub view SaveDialog(on.close) {
+  live is_kept = album.has(studio.sheet)
+
   <dialog.Dialog class="saving" aria-labelledby="save-title" on.close={on.close()}>
     <header>
       <h2 id="save-title">"Your lace"</h2>
@@ -18,6 +21,13 @@ pub view SaveDialog(on.close) {
       <Picture sheet={studio.sheet}/>
     </Zoomable>
     <footer>
+      <button disabled={@is_kept} on.click={await album.keep(studio.sheet)}>
+        if @is_kept {
+          <Icon name={icons.check}/>"Kept"
+        } else {
+          <Icon name={icons.images}/>"Keep in album"
+        }
+      </button>
       <button on.click={download_svg(studio.sheet)}>
         <Icon name={icons.spline}/>"Download SVG"
       </button>

@@ -89,6 +89,7 @@ pub fn roll(pattern: Pattern, pen: Pen) {
   rolling.start(@sheet.passes.last() else return)
 }
 
+pub fn replace(sheet: Sheet) { change(it => it = sheet) }
 pub fn clear() { change(it => it.passes.clear()) }
 pub fn set_paper(paper: Paper) { change(it => it.paper = paper) }
 pub fn restack(passes: [Pass]) { change(it => it.passes = passes) }

@@ -1,10 +1,12 @@
 // The buttons that act on the whole sheet.
 import icons { Icon }
+import ./album_dialog { AlbumDialog }
 import ./save_dialog { SaveDialog }
 import ./studio
 
 pub view Toolbar() {
   var is_saving = false
+  var shows_album = false
 
   <div class="toolbar">
     <button
@@ -28,9 +30,11 @@ pub view Toolbar() {
     <button class="ghost" disabled={studio.sheet.passes.is_empty()} on.click={studio.clear()}>
       <Icon name={icons.eraser}/>"Clear"
     </button>
+    <button class="ghost" on.click={@shows_album = true}><Icon name={icons.images}/>"Album"</button>
     <button disabled={studio.sheet.visible().is_empty()} on.click={@is_saving = true}>
       <Icon name={icons.download}/>"Save"
     </button>
   </div>
+  if @shows_album { <AlbumDialog on.close={@shows_album = false}/> }
   if @is_saving { <SaveDialog on.close={@is_saving = false}/> }
 }

@@ -1,0 +1,53 @@
+// The sheets that have been kept, to come back to later.
+import json { Json }
+import page
+import storage
+import widgets/toasts
+import ./bench
+import ./downloads
+import ./saved { SavedSheet }
+import ./sheet { Sheet }
+import ./studio
+
+// Drawing every sheet of a large album would take seconds, so each is kept with a small PNG.
+pub data Kept is Json { at: Moment, sheet: SavedSheet, thumbnail: List<u8> }
+
+const thumbnail_size = 320
+
+live records = storage.records<Kept>("album")
+
+pub live is_loading = @records.is_loading
+
+pub live newest_first =
+  @records.all.map((id, kept) => (kept.at, id)).sorted().reversed().map(entry => entry.1)
+
+pub fn get(id: Str) -> Kept? { @records.all.get(id) }
+
+pub fn has(sheet: Sheet) -> Bool {
+  saved = SavedSheet.of(sheet)
+  @records.all.any((_, kept) => kept.sheet == saved)
+}
+
+pub fn keep(sheet: Sheet) {
+  thumbnail = await downloads.png(sheet, thumbnail_size)
+    else return toasts.show("This browser couldn't keep it. Try the SVG.", kind: :error)
+  if has(sheet) { return }
+  @records.set(page.uuid(), Kept { at: Clock.now(), sheet: SavedSheet.of(sheet), thumbnail })
+}
+
+pub fn open(id: Str) {
+  sheet =
+    get(id)?.sheet.restored() else return toasts.show("That sheet couldn't be read.", kind: :error)
+  studio.replace(sheet)
+  bench.set_out_as_before()
+}
+
+pub action remove(id: Text) {
+  overlap if running
+
+  kept = get(id) else return
+  @records.remove(id)
+  if await toasts.show_with_button("Taken out of the album", "Put it back") {
+    @records.set(id, kept)
+  }
+}

@@ -1,0 +1,36 @@
+.album {
+  width: min(46rem, 100vw - 1.5rem);
+  max-width: none;
+}
+
+ul {
+  display: grid;
+  grid-template-columns: repeat(auto-fill, minmax(8.5rem, 1fr));
+  gap: 14px;
+  padding: 0;
+  outline: none;
+  list-style: none;
+}
+
+li {
+  display: grid;
+  grid-template-columns: 1fr auto;
+  align-items: center;
+  gap: 2px;
+  margin: 0;
+  color: var(--muted-foreground);
+}
+
+.tile {
+  grid-column: 1 / -1;
+  aspect-ratio: 1;
+  padding: 0;
+  overflow: hidden;
+  border: 1px solid var(--border);
+  border-radius: 10px;
+}
+
+img {
+  display: block;
+  width: 100%;
+}
