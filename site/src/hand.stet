@@ -1,25 +1,44 @@
 // What the pointer is doing on the paper. Only the first finger down counts.
 import ./outline
+import ./rolling
 import ./studio
 import ./vector { Vector }
 
 // Anything shorter is a click, and not an attempt at a loop.
 const shortest_attempt = 30.0
 
+// A finger is less exact than a small wheel is large.
+const grip_margin = 25.0
+
 var pointer: Int? = none
+var holds_wheel = false
 pub var stroke: List<Vector> = []
 
 pub live is_drawing = @stroke.size > 1
 
+// The wheel can only be held while it's paused. Otherwise it would catch the loops that people
+// begin at the top of the ring, where it waits.
+pub live can_turn_wheel = rolling.is_rolling and rolling.is_paused
+
+fn is_on_wheel(point: Vector) -> Bool {
+  pattern = rolling.pass?.pattern else return false
+  pattern.pose(rolling.steps).hub.distance_to(point) <= pattern.wheel_radius() + grip_margin
+}
+
 pub fn press(id: Int, at: Vector) {
   if @pointer is not none and @pointer != id { return }
   @pointer = id
-  @stroke = [at]
+  @holds_wheel = @can_turn_wheel and is_on_wheel(at)
+  @stroke = if @holds_wheel { [] } else { [at] }
 }
 
 pub fn move(id: Int, to: Vector) {
-  last = @stroke.last() else return
-  if @pointer == id and last.distance_to(to) >= 3.0 { @stroke.push(to) }
+  if @pointer != id { return }
+  if @holds_wheel and rolling.pass is some(pass) {
+    rolling.roll(pass.pattern.steps_toward(to, rolling.steps))
+  } else if @stroke.last() is some(last) and last.distance_to(to) >= 3.0 {
+    @stroke.push(to)
+  }
 }
 
 pub fn lift(id: Int) {
@@ -34,5 +53,6 @@ pub fn interrupt(id: Int) {
 
 pub fn let_go() {
   @pointer = none
+  @holds_wheel = false
   @stroke = []
 }

@@ -1,6 +1,7 @@
-import test_tabs { css, wait }
+import math { tau }
+import test_tabs { BrowserTab, css, wait }
 import ./helpers { ellipse, points_on, polygon }
-import ./page_helpers { begin_stroke, draw, open_on_circle, pixels, ring_teeth }
+import ./page_helpers { begin_stroke, draw, laps, move_along, open_on_circle, pixels, ring_teeth }
 import ./vector { Bounds }
 
 with test_tabs
@@ -74,4 +75,44 @@ test "the view draws back for a large wheel, and a loop is still drawn under the
   expect tab.attribute(css("svg.ink"), "viewBox") == "-600 -600 1200 1200"
   draw(tab, circle)
   expect ring_teeth(tab) == "96 teeth"
+}
+
+// The hub of a wheel of 30 teeth goes round at 312 - 60 from the middle, from the top.
+fn hub_path(eighths: [Int]) -> List<Vector> {
+  eighths.map(eighth => Vector.at_angle(tau * F64(eighth - 2) / 8.0) * 252.0)
+}
+
+fn open_paused() -> BrowserTab {
+  tab = open_on_circle()
+  tab.click("Sparse lace")
+  tab.click("Roll")
+  tab.click("Pause")
+  tab
+}
+
+fn steps_rolled(tab: BrowserTab) -> Int { tab.attribute(css("progress"), "value")?.to_int() else 0 }
+
+test "a paused wheel follows the hand forward, and never backward" {
+  tab = open_paused()
+  begin_stroke(tab, hub_path([0, 1, 2]))
+  expect steps_rolled(tab) == 78
+  move_along(tab, hub_path([1]))
+  expect steps_rolled(tab) == 78
+  tab.pointer_up()
+  expect tab.is_visible("Resume") and ring_teeth(tab) == "156 teeth"
+}
+
+test "no hand can turn the wheel past home" {
+  set_time_limit(120s)
+  tab = open_paused()
+  begin_stroke(tab, hub_path(List.filled_by(44, eighth => eighth)))
+  tab.pointer_up()
+  expect laps(tab) == "Home after 5 laps" and steps_rolled(tab) == 1560
+  expect tab.count(css(".pass")) == 1
+}
+
+test "a loop that's begun away from a paused wheel is a new loop" {
+  tab = open_paused()
+  draw(tab, circle)
+  expect ring_teeth(tab) == "96 teeth" and tab.count(css(".pass path")) == 5
 }

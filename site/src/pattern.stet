@@ -50,6 +50,19 @@ fn Pattern.pose_at(self, contact: gearing.Contact) -> Pose {
   Pose { hub, angle, pen: hub + Vector.at_angle(angle) * @hole_radius() }
 }
 
+// How many more steps bring the wheel nearest to a hand that's pulling it. It only looks a little
+// way ahead, so a pull backward does nothing, and one across the ring doesn't make it jump.
+pub fn Pattern.steps_toward(self, hand: Vector, from: Size) -> Size {
+  var best: Size = 0
+  for ahead in 1..@gearing().steps_per_lap() / 4 {
+    if @pose(from + ahead).hub.distance_to(hand) < @pose(from + best).hub.distance_to(hand) {
+      best = ahead
+    }
+  }
+
+  best
+}
+
 // The line ends on the very point where it began.
 pub proof fn closes(pattern: Pattern) {
   claim identical(pattern.pose(pattern.gearing().steps()), pattern.pose(0))

@@ -55,3 +55,21 @@ svg {
   stroke-dasharray: 0 12;
   opacity: 0.6;
 }
+
+.paused :global(.wheel) {
+  cursor: grab;
+  pointer-events: visiblePainted;
+}
+
+.tip {
+  position: absolute;
+  inset: auto 0 14px;
+  width: fit-content;
+  margin: 0 auto;
+  padding: 6px 14px;
+  border-radius: 99px;
+  background: var(--plastic);
+  color: var(--paper);
+  font-weight: 600;
+  pointer-events: none;
+}

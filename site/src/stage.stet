@@ -30,8 +30,9 @@ pub view Stage() {
     id="stage"
     class="stage {@paper.name}"
     class.drawing={hand.is_drawing}
+    class.paused={hand.can_turn_wheel}
     style.background-color={@paper.color}
-    role="img"
+    role="group"
     aria-label="Paper with a ring of {studio.ring.teeth} teeth. Drag on it to draw a new loop."
     on.pointerdown={if event.button == 0 { hand.press(event.id, on_paper(event)) }}
     on.pointermove={hand.move(event.id, on_paper(event))}
@@ -49,7 +50,13 @@ pub view Stage() {
         <WheelGear pattern={pattern} steps={rolling.steps} color={@pen_in_wheel.ink.on(@paper)}/>
       }
     </svg>
-    if hand.is_drawing { <Stroke points={hand.stroke}/> }
+    if hand.is_drawing {
+      <Stroke points={hand.stroke}/>
+    } else if hand.can_turn_wheel {
+      <p class="tip">"Drag the wheel clockwise to turn it by hand"</p>
+    } else if studio.is_example {
+      <p class="tip">"Drag anywhere here to draw a loop of your own"</p>
+    }
   </div>
 }
 
