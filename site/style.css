@@ -13,7 +13,7 @@ body {
 }
 
 .app {
-  --easel: clamp(340px, min(100dvh - 180px, 100vw - 680px), 1000px);
+  --easel: clamp(420px, min(100dvh - 165px, 100vw - 690px), 1000px);
 
   width: fit-content;
   margin-inline: auto;
@@ -133,4 +133,57 @@ dialog h2 {
   margin: 0;
   font-family: var(--font-heading);
   font-size: 1.3rem;
+}
+
+/* A tablet or a small laptop has one column of controls, which scrolls past the paper. */
+@media (width < 1180px) {
+  .app {
+    --easel: clamp(300px, min(100dvh - 165px, 100vw - 375px), 1000px);
+  }
+
+  main {
+    grid-template: "easel before" auto "easel after" 1fr / var(--easel) 296px;
+    gap: 12px 18px;
+  }
+
+  .easel {
+    position: sticky;
+    top: 12px;
+  }
+}
+
+/* A phone has the paper first, and everything else below it. */
+@media (width < 720px) {
+  .app {
+    width: auto;
+    max-width: 30rem;
+    padding: 10px 12px 20px;
+  }
+
+  .masthead {
+    margin-bottom: 8px;
+  }
+
+  .masthead h1 {
+    font-size: 1.4rem;
+  }
+
+  .toolbar {
+    flex: 1;
+    justify-content: space-between;
+  }
+
+  main {
+    display: flex;
+    flex-direction: column;
+    align-items: stretch;
+  }
+
+  .easel {
+    display: contents;
+  }
+
+  dialog footer button {
+    flex: 1 1 auto;
+  }
 }

@@ -7,6 +7,7 @@ ul {
   display: grid;
   grid-template-columns: repeat(auto-fill, minmax(8.5rem, 1fr));
   gap: 14px;
+  margin-top: 12px;
   padding: 0;
   outline: none;
   list-style: none;

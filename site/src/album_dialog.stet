@@ -1,3 +1,4 @@
+// The album, as a wall of thumbnails.
 import icons { Icon }
 import widgets/dialog
 import ./album

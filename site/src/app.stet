@@ -1,3 +1,4 @@
+// The page, which puts the paper between its controls.
 import widgets/toasts
 import widgets/tooltips
 import ./commands

@@ -30,7 +30,7 @@ svg {
 }
 
 .preview {
-  stroke-opacity: 0.3;
+  stroke-opacity: 0.36;
   stroke-width: 1;
 }
 
@@ -72,4 +72,21 @@ svg {
   color: var(--paper);
   font-weight: 600;
   pointer-events: none;
+}
+
+@media (width < 720px) {
+  .tip {
+    bottom: 6px;
+    padding: 3px 10px;
+    font-size: 0.75rem;
+  }
+}
+
+/* A tall phone keeps the paper in sight while its controls scroll beneath it. */
+@media (width < 720px) and (height >= 700px) {
+  .stage {
+    position: sticky;
+    top: 0;
+    z-index: 2;
+  }
 }

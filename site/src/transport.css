@@ -29,3 +29,10 @@ progress {
   height: 4px;
   margin-top: 4px;
 }
+
+@media (width < 720px) {
+  .segmented,
+  .segmented button {
+    flex: 1 1 auto;
+  }
+}

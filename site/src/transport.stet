@@ -25,7 +25,13 @@ fn status(gearing: Gearing) -> Text {
 
 pub view Transport() {
   <div class="transport">
-    <button class="primary go" disabled={not rolling.is_rolling and not @can_roll} on.click={go()}>
+    <button
+      class="primary go"
+      disabled={not rolling.is_rolling and not @can_roll}
+      data-tip="Roll or pause"
+      data-tip-keys="R"
+      on.click={go()}
+    >
       if rolling.is_rolling and not rolling.is_paused {
         <Icon name={icons.pause}/>"Pause"
       } else {

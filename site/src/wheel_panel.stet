@@ -80,7 +80,7 @@ view Suggestion(density: Density) {
 
 // A close look at the lace where the wheel starts.
 view Swatch(pattern: Pattern) {
-  live half = pattern.wheel_radius() * 1.15
+  live half = max(55.0, 1.15 * max(pattern.wheel_radius(), pattern.hole_radius()))
   live hub = pattern.pose(0).hub
 
   <svg
