@@ -44,7 +44,7 @@ pub fn set_out_as_before() {
 
 fn last_choice() -> Choice {
   top = studio.sheet.passes.last()
-    else return Choice { side: :inside, wheel: :suggested(:medium), hole: 95 }
+    else return Choice { side: :inside, wheel: :suggested(:medium), hole: 88 }
   Choice.of(top.pattern.setup, top.pattern.ring.value)
 }
 

@@ -13,7 +13,7 @@ pub table Density | label: Str {
 // Lace is as dense as its petals are close together.
 pub table density_at(petal_spacing: Int) -> Density {
   1     => :dense
-  2..=4 => :medium
+  2..=3 => :medium
   else  => :sparse
 }
 

@@ -84,7 +84,7 @@ fn hub_path(eighths: [Int]) -> List<Vector> {
 
 fn open_paused() -> BrowserTab {
   tab = open_on_circle()
-  tab.click("Sparse lace")
+  tab.type("Teeth", "30")
   tab.click("Roll")
   tab.click("Pause")
   tab

@@ -43,11 +43,11 @@ pub fn roll_to_the_end(tab: BrowserTab) {
 // Lays a gold pass of 5 laps inside the circle, and then a bold blue one of 8 laps outside it.
 pub fn open_with_two_passes() -> BrowserTab {
   tab = open_on_circle()
-  tab.click("Sparse lace")
+  tab.type("Teeth", "30")
   tab.click("Gold ink")
   roll_to_the_end(tab)
   tab.click("Outside")
-  tab.click("Medium lace")
+  tab.type("Teeth", "32")
   tab.click("Sky ink")
   tab.click("Bold")
   roll_to_the_end(tab)

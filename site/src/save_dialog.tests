@@ -5,7 +5,7 @@ with test_tabs
 
 test "there's nothing to save until some ink shows" { expect open_on_circle().is_disabled("Save") }
 
-// The ring is up to 312.2 from the middle, so the outer pass reaches 312.2 + 64 + 95% of 64, and
+// The ring is up to 312.2 from the middle, so the outer pass reaches 312.2 + 64 + 88% of 64, and
 // the frame is 14% wider.
 test "the SVG has the laps that are on the paper, in order, and nothing else" {
   tab = open_with_two_passes()
@@ -16,7 +16,7 @@ test "the SVG has the laps that are on the paper, in order, and nothing else" {
   [file] = tab.downloads() else panic("one download")
   svg = file.text()
   expect file.name == "lace.svg"
-  expect svg.starts_with(`<svg xmlns="http://www.w3.org/2000/svg" viewBox="-499 -499 997 997"`)
+  expect svg.starts_with(`<svg xmlns="http://www.w3.org/2000/svg" viewBox="-494 -494 987 987"`)
   expect svg.contains(`fill="#12172b"`) and svg.contains(first_lap) and svg.ends_with("</svg>")
   [_, gold, blue] = svg.split_text("<g ").list() else panic("two passes")
   expect gold.starts_with(`fill="none" stroke="#ffd166" stroke-width="1.4"`)

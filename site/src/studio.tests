@@ -8,14 +8,14 @@ with test_tabs
 test "a first visit shows the example, with its last pass being drawn" {
   tab = open_tab("/")
   expect tab.count(css(".pass")) == 4
-  expect laps(tab) == "Lap 1 of 17"
+  expect laps(tab) == "Lap 1 of 11"
 }
 
 test "nothing moves by itself for someone who has asked for less motion" {
   tab = open_blank_tab()
   tab.set_reduced_motion(true)
   tab.visit("/")
-  expect tab.is_visible("Replay") and tab.count(css(".pass:nth-of-type(4) path")) == 17
+  expect tab.is_visible("Replay") and tab.count(css(".pass:nth-of-type(4) path")) == 11
 }
 
 test "a new loop clears the example away, but never someone's own ink" {
@@ -36,7 +36,7 @@ test "the sheet is still there after a reload, with the last wheel and pen set o
 
 test "a reload in mid-pass keeps the whole pass, and one after Undo doesn't" {
   tab = open_on_circle()
-  tab.click("Sparse lace")
+  tab.type("Teeth", "30")
   tab.click("Roll")
   is_undone = each(false, true)
   if is_undone { tab.click("Undo") }
@@ -70,7 +70,7 @@ test "a damaged save gives way to the example, and is set aside" {
 test "drawing goes on when the browser's storage is full" {
   tab = open_on_circle()
   tab.set_storage_full(true)
-  tab.click("Sparse lace")
+  tab.type("Teeth", "30")
   tab.click("Roll")
   tab.click("Finish now")
   expect inked(tab) == [gold_pass]

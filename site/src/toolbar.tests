@@ -25,7 +25,7 @@ test "Clear wipes the ink and leaves the ring, and can be undone and redone" {
 
 test "Undo takes back the pass that's being drawn, and Redo brings it back whole" {
   tab = open_on_circle()
-  tab.click("Sparse lace")
+  tab.type("Teeth", "30")
   tab.click("Gold ink")
   tab.press("r")
   wait(500ms)
@@ -49,7 +49,7 @@ test "a drag of the Smoothing slider is one step, and a change that changes noth
 
 test "R pauses and F finishes" {
   tab = open_on_circle()
-  tab.click("Sparse lace")
+  tab.type("Teeth", "30")
   tab.press("r")
   tab.press("r")
   expect tab.is_visible("Resume")

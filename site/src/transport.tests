@@ -9,7 +9,7 @@ with test_tabs
 // Its wheel has 30 teeth, and 5 laps of 156 teeth are 26 turns of that.
 fn open_on_sparse_lace() -> BrowserTab {
   tab = open_on_circle()
-  tab.click("Sparse lace")
+  tab.type("Teeth", "30")
   tab.set_frame_rate(10)
   tab
 }

@@ -7,9 +7,9 @@ test "the suggestions give their teeth and laps, and the preview follows the one
   tab = open_tab("/")
   tab.click("Circle")
   expect tab.texts(css(".suggestion small"))
-    == ["30 teeth 5 laps", "32 teeth 8 laps", "31 teeth 31 laps"]
+    == ["32 teeth 8 laps", "33 teeth 11 laps", "31 teeth 31 laps"]
   (label, teeth, laps) =
-    each(("Sparse lace", "30", 5), ("Medium lace", "32", 8), ("Dense lace", "31", 31))
+    each(("Sparse lace", "32", 8), ("Medium lace", "33", 11), ("Dense lace", "31", 31))
   tab.click(label)
   expect tab.value("Teeth") == teeth
   expect tab.attribute(css(".suggestion[aria-pressed=true]"), "aria-label") == label
@@ -48,7 +48,7 @@ test "the shift stops short of the next petal" {
   tab = open_tab("/")
   tab.click("Circle")
   tab.click("Sparse lace")
-  expect tab.attribute("Shift", "max") == "5"
+  expect tab.attribute("Shift", "max") == "3"
   tab.type("Shift", "3")
   expect tab.value("Shift") == "3"
   tab.click("Dense lace")
