@@ -1,4 +1,5 @@
 import math { tau }
+import random
 import ./fit { Side }
 import ./helpers { ellipse, polygon }
 import ./shapes { Shape }
@@ -62,6 +63,20 @@ test "loops at the extremes still make rings" {
   expect cut(closed(ellipse(450.0, 12.0)), usual_smoothing).takes(:inside, 12)
   far_off = ellipse(200.0, 200.0).map(point => point + Vector { x: 1200.0 })
   expect Bounds.of(cut(closed(far_off), usual_smoothing).points()).reach() <= 800.0
+}
+
+test "a loop that's drawn three times over makes one ring" {
+  stroke = List.filled_by(180, index => {
+    Vector.at_angle(tau * F64(index) / 60.0) * (240.0 + 6.0 * (F64(index) * 0.37).sin())
+  })
+
+  expect cut(closed(stroke), usual_smoothing).teeth == 120
+}
+
+test "a long, wild scribble makes a sound ring or is refused" {
+  var rng = random.new(each(1, 2, 3))
+  stroke = List.filled_by(300, _ => Vector { x: rng.float() - 0.5, y: rng.float() - 0.5 } * 1000.0)
+  expect_sound(cut(closed(stroke), usual_smoothing) catch Flaw(_) { return })
 }
 
 type Lump = Int where -60 <= it <= 60

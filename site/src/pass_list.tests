@@ -51,3 +51,9 @@ test "deleting the pass that's being drawn stops the wheel" {
   tab.click("Delete pass 1")
   expect tab.count(css(".pass, .wet path")) == 0 and tab.is_visible("Roll")
 }
+
+test "typing R in a list of inks doesn't roll the wheel" {
+  tab = open_with_two_passes()
+  tab.press_in("Ink of pass 1", "r")
+  expect tab.is_visible("Replay")
+}

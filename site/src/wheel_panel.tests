@@ -1,4 +1,7 @@
-import test_tabs { css, open_tab }
+import test_tabs { BrowserTab, css, open_tab, wait }
+import ./helpers { points_on, polygon }
+import ./page_helpers { draw, open_on_circle }
+import ./vector { Vector }
 
 with test_tabs
 
@@ -62,4 +65,55 @@ test "a pen hole beyond the rim gets an arm" {
   expect tab.attribute(css(".pen"), "cx") == "48" and tab.count(css(".arm")) == 0
   tab.type("Pen hole", "150")
   expect tab.attribute(css(".pen"), "cx") == "90" and tab.count(css(".arm")) == 1
+}
+
+// Two pads that almost touch, on a band that's too thin for any wheel.
+const earmuffs = polygon([
+  (-280, 250), (-280, -150), (280, -150), (280, 250), (12, 250), (12, 30),
+  (256, 30), (256, -126), (-256, -126), (-256, 30), (-12, 30), (-12, 250),
+])
+
+test "a loop that's pinched on both sides offers no wheel at all" {
+  tab = open_on_circle()
+  tab.type("Smoothing", "14")
+  draw(tab, earmuffs)
+  expect tab.is_disabled("Inside") and tab.is_disabled("Outside") and tab.is_disabled("Roll")
+  expect tab.count(css(".suggestion, .wheel")) == 0
+  expect tab.texts(css(".limit")).map(text => text.cut(',').0)
+    == ["No wheel fits inside", "No wheel fits outside"]
+  tab.press("r")
+  expect tab.count(css(".pass")) == 0
+}
+
+test "a loop with a narrow waist sends the wheel outside" {
+  tab = open_on_circle()
+  tab.type("Smoothing", "14")
+  draw(tab, polygon([
+    (-400, -120), (-150, -120), (-150, -12), (150, -12), (150, -120), (400, -120),
+    (400, 120), (150, 120), (150, 12), (-150, 12), (-150, 120), (-400, 120),
+  ]))
+  expect tab.is_disabled("Inside") and tab.attribute("Outside", "aria-pressed") == "true"
+  expect not tab.is_disabled("Roll")
+}
+
+fn number(tab: BrowserTab, selector: Str, name: Str) -> F64 {
+  tab.attribute(css(selector), name)?.to_float() else panic("a number")
+}
+
+// This goes by the drawing alone. A tooth and its gap lie to either side of the ring's rim.
+test "the dashed circle just fits the ring that's drawn, and every wheel on offer is smaller" {
+  tab = open_tab("/")
+  tab.set_frame_rate(2)
+  tab.click(each("Heart", "Clover"))
+  tab.click(each("Inside", "Outside"))
+  wait(2s)
+  (teeth, _) = (tab.attribute(css(".ring"), "d") else "").cut('Z')
+  points = points_on(teeth)
+  middle = Vector { x: number(tab, ".tightest", "cx"), y: number(tab, ".tightest", "cy") }
+  nearest = List
+    .filled_by(points.size - 1, at => points[at].toward(points[at + 1], 0.5).distance_to(middle))
+    .min()
+  radius = number(tab, ".tightest", "r")
+  expect (nearest else 0.0).is_near(radius, 0.5)
+  expect 2.0 * number(tab, "[aria-label=Teeth]", "max") == radius - 4.0
 }
