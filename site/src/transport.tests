@@ -64,7 +64,7 @@ test "the ink on the page is the curve that these gears should make" {
 test "a pause holds the wheel, with the line ending under its pen" {
   tab = open_on_sparse_lace()
   tab.click("Roll")
-  wait(2500ms)
+  wait(3s)
   tab.click("Pause")
   held = tab.attribute(css(".wheel"), "transform") else ""
   wait(1m)
@@ -81,6 +81,7 @@ test "a pause holds the wheel, with the line ending under its pen" {
   pen = Vector { x: numbers[0], y: numbers[1] } + Vector.at_angle(numbers[2].to_radians()) * arm
   wet = points_on(tab.attribute(css(".wet path"), "d") else "")
   expect wet[wet.size - 1].distance_to(pen) < 0.05
+  expect wet.first() == lap_drawn(tab, tab.count(css(".pass path"))).last()
 
   tab.click("Resume")
   wait(1m)

@@ -47,13 +47,15 @@ test "more smoothing makes room for larger wheels" {
   expect (tab.attribute("Teeth", "max")?.to_int() else 0) is 46..=64
 }
 
-test "the shift stops short of the next petal" {
+test "the shift stops short of the next petal, and starts over with a new wheel" {
   tab = open_tab("/")
   tab.click("Circle")
   tab.click("Sparse lace")
   expect tab.attribute("Shift", "max") == "3"
   tab.type("Shift", "3")
   expect tab.value("Shift") == "3"
+  tab.type("Teeth", "30")
+  expect tab.value("Shift") == "0"
   tab.click("Dense lace")
   expect tab.value("Shift") == "0" and tab.is_disabled("Shift")
 }
