@@ -5,11 +5,12 @@ import ./pens { Pen }
 import ./shapes { Shape }
 import ./sheet { Loop, Sheet }
 
+// The last wheel is a suggested one, so that a visitor's own loop gets a wheel that suits it.
 const passes = [
   (Setup { side: :inside, wheel: 31, hole: 80 }, Pen { ink: :lagoon, nib: :fine }),
   (Setup { side: :outside, wheel: 29, hole: 85 }, Pen { ink: :violet, nib: :fine }),
   (Setup { side: :outside, wheel: 15, hole: 135 }, Pen { ink: :rose }),
-  (Setup { side: :inside, wheel: 33, hole: 88 }, Pen { ink: :gold }),
+  (Setup { side: :inside, wheel: 34, hole: 88 }, Pen { ink: :gold }),
 ]
 
 pub fn sheet() -> Sheet {

@@ -68,6 +68,7 @@ proof fn cuts_when_deep(rest: Station, other: Station, side: Side, teeth: Teeth)
 // The most teeth that a wheel at `rest` can have before it cuts into `other`.
 fn room_between(rest: Station, other: Station, side: Side) -> Teeth {
   claim every teeth: Teeth { cuts_into(rest, other, side, teeth) == (teeth > result) } by {
+    // This says why one division can settle a question about two distances.
     cuts_when_deep(rest, other, side, teeth)
   }
 

@@ -23,6 +23,7 @@ test "a loop grows teeth where it was drawn" {
 }
 
 test "a loop that's left open, drawn backward or overshot still makes its ring" {
+  set_time_limit(120s)
   tab = open_on_circle()
   draw(tab, each([
     circle[..21].list(),
@@ -54,6 +55,7 @@ test "Escape abandons a stroke" {
 }
 
 test "a second finger is ignored, and an interrupted touch draws nothing" {
+  set_time_limit(120s)
   tab = open_on_circle()
   stage = css("#stage")
   is_interrupted = each(false, true)

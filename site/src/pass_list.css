@@ -37,6 +37,7 @@ select {
 
 small {
   color: var(--muted-foreground);
+  font-size: 0.75rem;
   white-space: nowrap;
 }
 

@@ -8,14 +8,15 @@ with test_tabs
 test "a first visit shows the example, with its last pass being drawn" {
   tab = open_tab("/")
   expect tab.count(css(".pass")) == 4
-  expect laps(tab) == "Lap 1 of 11"
+  expect laps(tab) == "Lap 1 of 17"
+  expect tab.attribute("Medium lace", "aria-pressed") == "true"
 }
 
 test "nothing moves by itself for someone who has asked for less motion" {
   tab = open_blank_tab()
   tab.set_reduced_motion(true)
   tab.visit("/")
-  expect tab.is_visible("Replay") and tab.count(css(".pass:nth-of-type(4) path")) == 11
+  expect tab.is_visible("Replay") and tab.count(css(".pass:nth-of-type(4) path")) == 17
 }
 
 test "a new loop clears the example away, but never someone's own ink" {
