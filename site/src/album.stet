@@ -23,7 +23,10 @@ pub live newest_first =
 
 pub fn get(id: Str) -> Kept? { @records.all.get(id) }
 
-pub fn has(sheet: Sheet) -> Bool {
+// A record is listed before it's stored, and storing it can fail.
+pub fn has(sheet: Sheet) -> Bool { @records.is_saved and is_listed(sheet) }
+
+fn is_listed(sheet: Sheet) -> Bool {
   saved = SavedSheet.of(sheet)
   @records.all.any((_, kept) => kept.sheet == saved)
 }
@@ -31,8 +34,20 @@ pub fn has(sheet: Sheet) -> Bool {
 pub fn keep(sheet: Sheet) {
   thumbnail = await downloads.png(sheet, thumbnail_size)
     else return toasts.show("This browser couldn't keep it. Try the SVG.", kind: :error)
-  if has(sheet) { return }
-  @records.set(page.uuid(), Kept { at: Clock.now(), sheet: SavedSheet.of(sheet), thumbnail })
+  if is_listed(sheet) { return }
+  kept = Kept { at: Clock.now(), sheet: SavedSheet.of(sheet), thumbnail }
+  if not await store(page.uuid(), kept) {
+    toasts.show("This browser has no room to keep it. Download it instead.", kind: :error)
+  }
+}
+
+// If the browser won't store it, it's taken out again, since it would be gone after a reload.
+fn store(id: Text, kept: Kept) -> Bool {
+  @records.set(id, kept)
+  await until @records.is_saved or @records.has_failed
+  if @records.is_saved { return true }
+  @records.remove(id)
+  false
 }
 
 pub fn open(id: Str) {
@@ -47,7 +62,12 @@ pub action remove(id: Text) {
 
   kept = get(id) else return
   @records.remove(id)
-  if await toasts.show_with_button("Taken out of the album", "Put it back") {
-    @records.set(id, kept)
+  var wants_it_back = await toasts.show_with_button("Taken out of the album", "Put it back")
+  while wants_it_back and not await store(id, kept) {
+    wants_it_back = await toasts.show_with_button(
+      "This browser has no room to put it back.",
+      "Try again",
+      kind: :error,
+    )
   }
 }

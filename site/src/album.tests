@@ -1,4 +1,4 @@
-import test_tabs { BrowserTab, becomes_true, css, wait }
+import test_tabs { BrowserTab, becomes_true, css, open_tab, wait }
 import ./page_helpers { blue_pass, gold_pass, inked, open_on_circle, open_with_two_passes }
 
 with test_tabs
@@ -46,4 +46,77 @@ test "a sheet that's taken out can be put back" {
   expect tab.count(css(".album li")) == 0
   tab.click("Put it back")
   expect tab.texts(css(".album li small")) == ["2 passes"]
+}
+
+// The caption of each sheet that a fresh visit finds in the album.
+fn after_reload(tab: BrowserTab) -> List<Text> {
+  tab.reload()
+  tab.click("Album")
+  expect becomes_true(5s, () => tab.count(css(".album li, .album .empty")) > 0)
+  tab.texts(css(".album li small"))
+}
+
+const no_room = "This browser has no room to keep it. Download it instead."
+
+test "with the browser's storage full, a sheet is never called kept, and older ones stay" {
+  set_time_limit(120s)
+  tab = open_with_two_passes()
+  keep_sheet(tab)
+  tab.click("Delete pass 2")
+  tab.set_storage_full(true)
+  tab.click("Save")
+  always(
+    () => not tab.is_visible("Kept"),
+    () => {
+      tab.click("Keep in album")
+      expect becomes_true(20s, () => tab.is_visible(no_room))
+    },
+  )
+
+  tab.click("Close")
+  tab.click("Album")
+  expect tab.texts(css(".album li small")) == ["2 passes"]
+  expect after_reload(tab) == ["2 passes"]
+}
+
+test "a sheet that there was no room for can be kept once there is" {
+  set_time_limit(120s)
+  tab = open_with_two_passes()
+  tab.set_storage_full(true)
+  tab.click("Save")
+  tab.click("Keep in album")
+  expect becomes_true(20s, () => tab.is_visible(no_room))
+  tab.click("Close")
+  tab.set_storage_full(false)
+  keep_sheet(tab)
+  expect after_reload(tab) == ["2 passes"]
+}
+
+test "a sheet that there's no room to put back is offered again" {
+  set_time_limit(120s)
+  tab = open_with_two_passes()
+  keep_sheet(tab)
+  tab.set_storage_full(true)
+  tab.click("Album")
+  tab.click("Remove sheet 1")
+  wait(1s)
+  tab.click("Put it back")
+  expect becomes_true(5s, () => tab.is_visible("This browser has no room to put it back."))
+  expect tab.count(css(".album li")) == 0
+
+  tab.set_storage_full(false)
+  tab.click("Try again")
+  wait(1s)
+  expect after_reload(tab) == ["2 passes"]
+}
+
+test "two tabs can each keep a sheet, and neither is lost" {
+  set_time_limit(120s)
+  first = open_with_two_passes()
+  second = open_tab("/")
+  first.click("Save")
+  first.click("Keep in album")
+  second.click("Delete pass 2")
+  keep_sheet(second)
+  expect after_reload(first).sorted() == ["1 pass", "2 passes"]
 }

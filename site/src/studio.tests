@@ -1,4 +1,4 @@
-import test_tabs { css, open_blank_tab, open_tab, wait }
+import test_tabs { css, open_blank_tab, open_tab, role, wait }
 import ./page_helpers {
   blue_pass, gold_pass, inked, laps, open_on_circle, open_with_two_passes, ring_teeth,
 }
@@ -68,11 +68,17 @@ test "a damaged save gives way to the example, and is set aside" {
   expect tab.stored(:local, "sheet.unread") == `{"paper":"cream"}`
 }
 
-test "drawing goes on when the browser's storage is full" {
+test "drawing goes on when the browser's storage is full, with a warning that it isn't saved" {
   tab = open_on_circle()
   tab.set_storage_full(true)
   tab.type("Teeth", "30")
   tab.click("Roll")
   tab.click("Finish now")
+  expect inked(tab) == [gold_pass]
+  expect tab.has_text(role(:alert), "Your changes couldn't be saved on this device.")
+
+  tab.set_storage_full(false)
+  tab.click("Star")
+  tab.reload()
   expect inked(tab) == [gold_pass]
 }
