@@ -20,11 +20,28 @@ fn tightest_bend(ring: Ring, side: Side) -> F64 {
   tightest
 }
 
+// A ray from a point inside an outline crosses it an odd number of times.
+fn encloses(points: [Vector], point: Vector) -> Bool {
+  var crossings = 0
+  for index, from in points {
+    to = points[(index + 1) % points.size]
+    if (from.y > point.y) == (to.y > point.y) { continue }
+    if from.toward(to, (point.y - from.y) / (to.y - from.y)).x > point.x { crossings += 1 }
+  }
+
+  crossings % 2 == 1
+}
+
 fn expect_sound(ring: Ring) {
   expect ring.teeth % 12 == 0
   expect (outline.perimeter(ring.points()) / (2.0 * tau)).is_near(F64(ring.teeth), 0.3)
   for side in Side.all {
     for wheel in ring.wheels(side) { expect 2.0 * F64(wheel) < tightest_bend(ring, side) }
+    wheel = ring.wheels(side).last() else continue
+    points = ring.points()
+    for index in 0..points.size by 7 {
+      expect encloses(points, ring.hub(index, side, wheel)) == (side == :inside)
+    }
   }
 }
 

@@ -2,6 +2,7 @@
 // narrow neck are the same thing here: some other part of the ring falls within the wheel.
 //
 // Lengths are whole numbers of grains, so that the answer is exact and can be proved.
+import ./reach
 
 pub const grains_per_unit = 1000
 
@@ -13,12 +14,40 @@ pub const most_room = 100
 
 pub type Side = inside | outside
 pub type Coordinate = Int where -1_000_000 <= it <= 1_000_000
+pub type Offset = Int where -2_000_000 <= it <= 2_000_000
 pub type Reach = Int where -grains_per_tooth <= it <= grains_per_tooth
 pub type Teeth = Int where 0 <= it <= most_room
 
 // A place on the ring where the wheel rests between steps. From there, the inward vector leads to
 // the hub of an inside wheel that has one tooth.
-pub data Station { x: Coordinate, y: Coordinate, inward_x: Reach, inward_y: Reach }
+pub type Station {
+  pub readonly x: Coordinate,
+  pub readonly y: Coordinate,
+  pub readonly inward_x: Reach,
+  pub readonly inward_y: Reach,
+}
+  // The vector is as long as that wheel's radius. With a shorter one, too large a wheel would fit.
+  claim is_within(@inward_x, @inward_y, grains_per_tooth - 1, grains_per_tooth + 1)
+
+// Whether a vector's length is in this range.
+pub spec fn is_within(x: Int, y: Int, shortest: Int, longest: Int) -> Bool {
+  shortest * shortest <= x * x + y * y <= longest * longest
+}
+
+// Whether the inward vector is square to a rim that runs along (x, y), to the nearest grain, and
+// points to its right. That's the inside of a ring that runs clockwise.
+pub spec fn Station.is_square_to(self, x: Int, y: Int) -> Bool {
+  (x * @inward_x + y * @inward_y).abs() <= x.abs() + y.abs() and x * @inward_y - y * @inward_x > 0
+}
+
+// The station at (x, y), where the rim runs along the given vector.
+pub fn Station.new(x: Coordinate, y: Coordinate, along_x: Offset, along_y: Offset) -> Station {
+  proved require along_x != 0 or along_y != 0
+  claim result.x == x and result.y == y and result.is_square_to(along_x, along_y)
+
+  (ahead_x, ahead_y) = reach.along(along_x, along_y)
+  Station { x, y, inward_x: -ahead_y, inward_y: ahead_x }
+}
 
 pub table Side.sign(self) -> Int {
   :inside  => 1

@@ -9,7 +9,10 @@ pub const radius_per_tooth = F64(grains_per_tooth) / F64(grains_per_unit)
 
 // Every gear has teeth of the same size, so any wheel meshes with any ring.
 pub const tooth_pitch = 2.0 * pi * radius_per_tooth
-pub const step_length = tooth_pitch / F64(steps_per_tooth)
+
+// A step is half of that, or 6,283 grains, give or take 2%.
+const shortest_step = 6157
+const longest_step = 6409
 
 // Teeth stand out from a gear's rim, so a wheel needs the room of a slightly larger one.
 const clearance = 2
@@ -22,6 +25,7 @@ pub type Ring {
   outside: Room,
 }
   claim @stations.size == @teeth * steps_per_tooth
+  claim every index in 0..@stations.size { is_on_the_rim(@stations, index) }
   claim every teeth: Teeth {
     fit.rolls_freely(@stations, :inside, teeth) == (teeth <= @inside.teeth)
   }
@@ -29,11 +33,31 @@ pub type Ring {
     fit.rolls_freely(@stations, :outside, teeth) == (teeth <= @outside.teeth)
   }
 
-// Returns none unless the points are a step apart, run clockwise and make a whole number of teeth.
+// Whether a station is a step from the next, and faces square to the line between its neighbors.
+spec fn is_on_the_rim(stations: [Station], index: Int) -> Bool {
+  require 0 <= index < stations.size
+
+  station = stations[index]
+  before = stations[if index == 0 { stations.size - 1 } else { index - 1 }]
+  after = stations[if index == stations.size - 1 { 0 } else { index + 1 }]
+  fit.is_within(after.x - station.x, after.y - station.y, 6157, 6409)
+    and station.is_square_to(after.x - before.x, after.y - before.y)
+}
+
+// Returns none unless the points are a step apart, run clockwise, never double back and make a
+// whole number of teeth.
 pub fn Ring.through(points: [Vector]) -> Ring? {
   teeth = try RingTeeth.of(points.size / steps_per_tooth)
-  stations = try stations_at(points.map(on_grain))
-  if stations.size != teeth * steps_per_tooth or outline.area(points) <= 0.0 { return none }
+  if points.size != teeth * steps_per_tooth or outline.area(points) <= 0.0 { return none }
+  var places = List<Place>()
+  for point in points {
+    places.push(Place {
+      x: try Coordinate.of(grains(point.x)),
+      y: try Coordinate.of(grains(point.y)),
+    })
+  }
+
+  stations = try stations_at(places)
   Ring {
     teeth,
     inside: fit.room(stations, :inside),
@@ -46,23 +70,28 @@ fn grains(units: F64) -> Int { (units * F64(grains_per_unit)).round().to_int_cla
 
 fn in_units(x: Int, y: Int) -> Vector { Vector { x: F64(x), y: F64(y) } / F64(grains_per_unit) }
 
-fn on_grain(point: Vector) -> Vector { in_units(grains(point.x), grains(point.y)) }
+data Place { x: Coordinate, y: Coordinate }
 
-fn stations_at(points: [Vector]) -> List<Station>? {
+fn stations_at(places: [Place]) -> List<Station>? {
+  claim if result is some(stations) {
+    stations.size == places.size
+      and every index in 0..stations.size { is_on_the_rim(stations, index) }
+  }
+
   var stations = List<Station>()
-  for index, point in points {
-    next = outline.at(points, index + 1)
-    if not point.distance_to(next).is_near(step_length, step_length / 50.0) { return none }
-    inward = (next - outline.at(points, index - 1)).turned_right().with_length(radius_per_tooth)
-    stations.push(Station {
-      x: try Coordinate.of(grains(point.x)),
-      y: try Coordinate.of(grains(point.y)),
-      inward_x: grains(inward.x),
-      inward_y: grains(inward.y),
-    })
+  for index, place in places {
+    before = places[if index == 0 { places.size - 1 } else { index - 1 }]
+    after = places[if index == places.size - 1 { 0 } else { index + 1 }]
+    if before == after or not are_a_step_apart(place, after) { return none }
+    stations.push(Station(place.x, place.y, after.x - before.x, after.y - before.y))
   }
 
   stations
+}
+
+fn are_a_step_apart(one: Place, other: Place) -> Bool {
+  (x, y) = (other.x - one.x, other.y - one.y)
+  shortest_step * shortest_step <= x * x + y * y <= longest_step * longest_step
 }
 
 pub fn Ring.room(self, side: Side) -> Room {

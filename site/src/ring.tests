@@ -43,3 +43,17 @@ test "points that don't make whole, even teeth are refused" {
   expect Ring.through(outline.scaled(points, 1.1)) is none
   expect Ring.through(points.map(point => point + Vector { x: 900.0 })) is none
 }
+
+// Saved text can hold such points. The spike's tip has no inside, so any wheel would fit there.
+test "a rim that doubles back on itself is refused" {
+  points = round_ring(96).points()
+  tip = points[0] + Vector { x: tooth_pitch / 2.0 }
+  spike = List.filled_by(24, step => if step % 2 == 0 { tip } else { points[0] })
+  expect Ring.through(points[..1] + spike + points[1..]) is none
+}
+
+test "a step may be off by less than 2%, and no more" {
+  points = round_ring(96).points()
+  (scale, is_ring) = each((0.978, false), (0.982, true), (1.018, true), (1.022, false))
+  expect (Ring.through(outline.scaled(points, scale)) is not none) == is_ring
+}

@@ -30,3 +30,17 @@ test "a sheet that the page couldn't have made isn't read" {
 
   expect read(json.encode(saved)) is none
 }
+
+const first_sheet: [u8] = embed "golden/first_sheet.json"
+
+// The page's first version saved this sheet, and gave these figures for it.
+test "a sheet from an earlier version still draws the same lace" {
+  sheet = read(first_sheet.utf8_lossy())?.restored() else panic("it reads")
+  [pass] = sheet.passes else panic("one pass")
+  ring = pass.pattern.ring
+  expect ring.teeth == 48 and pass.pattern.gearing().laps() == 17
+  expect ring.wheels(:inside).last() == 17 and ring.wheels(:outside).last() == 19
+  expect ring.stations.sum(station => station.inward_x.abs() + station.inward_y.abs()) == 249_244
+  expect pass.pattern.pose(0).pen.distance_to(Vector { x: -54.629, y: -94.055 }) < 0.001
+  expect pass.pattern.pose(100).pen.distance_to(Vector { x: -14.841, y: -80.745 }) < 0.001
+}
