@@ -59,7 +59,7 @@ pub fn Station.hub(self, side: Side, teeth: Teeth) -> (Int, Int) {
   (@x + side.sign() * teeth * @inward_x, @y + side.sign() * teeth * @inward_y)
 }
 
-spec fn squared_distance(from: (Int, Int), to: Station) -> Int {
+pub spec fn squared_distance(from: (Int, Int), to: Station) -> Int {
   (to.x - from.0) * (to.x - from.0) + (to.y - from.1) * (to.y - from.1)
 }
 
@@ -72,6 +72,24 @@ spec fn cuts_into(rest: Station, other: Station, side: Side, teeth: Teeth) -> Bo
 pub spec fn rolls_freely(stations: [Station], side: Side, teeth: Teeth) -> Bool {
   every rest in stations {
     every other in stations { not cuts_into(rest, other, side, teeth) }
+  }
+}
+
+// A wheel that rolls freely is as large as its teeth say, to a grain for each tooth.
+pub proof fn clears_by_its_radius(
+  stations: [Station],
+  side: Side,
+  teeth: Teeth,
+  rest: Station,
+  other: Station,
+) {
+  require rolls_freely(stations, side, teeth), stations.has(rest), stations.has(other)
+  claim squared_distance(rest.hub(side, teeth), rest) <= teeth * 2001 * teeth * 2001
+  claim squared_distance(rest.hub(side, teeth), other) >= teeth * 1999 * teeth * 1999
+
+  prove squared_distance(rest.hub(side, teeth), rest)
+      == teeth * teeth * (rest.inward_x * rest.inward_x + rest.inward_y * rest.inward_y) by {
+    cases side
   }
 }
 

@@ -18,6 +18,7 @@ pub data Setup is Json { side: Side, wheel: WheelTeeth, hole: Hole, shift: Shift
 // There's no such thing as a pattern whose wheel is too large for its ring.
 pub type Pattern { pub readonly ring: Frozen<Ring>, pub readonly setup: Setup }
   claim fit.rolls_freely(@ring.stations, @setup.side, @setup.wheel)
+  claim @ring.takes(@setup.side, @setup.wheel)
 
 pub fn Pattern.of(ring: Frozen<Ring>, setup: Setup) -> Pattern? {
   claim (result is not none) == ring.takes(setup.side, setup.wheel)
@@ -66,6 +67,19 @@ pub fn Pattern.steps_toward(self, hand: Vector, from: Size) -> Size {
 // The line ends on the very point where it began.
 pub proof fn closes(pattern: Pattern) {
   claim identical(pattern.pose(pattern.gearing().steps()), pattern.pose(0))
+}
+
+// At every step, a circle with the hub and the radius that are drawn touches the ring where the
+// wheel has got to, and has none of the ring's points within it.
+pub proof fn never_cuts_its_ring(pattern: Pattern, steps: Size, other: Int) {
+  spec hub = pattern.pose(steps).hub
+  spec rest = steps % (2 * pattern.ring.teeth) + 2 * pattern.setup.shift
+  claim hub.distance_to(pattern.ring.point(rest)) <= pattern.wheel_radius() + 0.1
+  claim hub.distance_to(pattern.ring.point(other)) >= pattern.wheel_radius() - 0.1
+
+  ring.touches_without_cutting(
+    pattern.ring.value, pattern.setup.side, pattern.setup.wheel, rest, other,
+  )
 }
 
 // A rectangle that holds the wheel's hub for the whole journey, with this much to spare all round.

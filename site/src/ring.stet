@@ -1,6 +1,6 @@
 // A toothed ring, and the wheels that it takes.
 import math { pi }
-import ./fit { Coordinate, Room, Side, Station, Teeth, grains_per_tooth, grains_per_unit }
+import ./fit { Coordinate, Offset, Room, Side, Station, Teeth, grains_per_tooth, grains_per_unit }
 import ./gearing { RingTeeth, WheelTeeth, largest_wheel, smallest_wheel, steps_per_tooth }
 import ./outline
 import ./vector { Vector }
@@ -106,6 +106,9 @@ pub fn Ring.wheels(self, side: Side) -> List<WheelTeeth> {
   claim every wheel in result { fit.rolls_freely(@stations, side, wheel) }
   claim every wheel: WheelTeeth { result.has(wheel) == @takes(side, wheel) }
 
+  // There are no gaps, so a slider from the smallest to the last offers just these.
+  claim every index, wheel in result { wheel == smallest_wheel + index }
+
   var wheels = List<WheelTeeth>()
   for wheel in smallest_wheel..=largest_wheel {
     if @takes(side, wheel) { wheels.push(wheel) }
@@ -115,7 +118,7 @@ pub fn Ring.wheels(self, side: Side) -> List<WheelTeeth> {
 }
 
 pub fn Ring.takes(self, side: Side, wheel: WheelTeeth) -> Bool {
-  claim result == fit.rolls_freely(@stations, side, wheel + clearance)
+  claim result == fit.rolls_freely(@stations, side, wheel + 2)
   claim if result { fit.rolls_freely(@stations, side, wheel) }
 
   wheel + clearance <= @room(side).teeth
@@ -140,3 +143,55 @@ pub fn Ring.facing(self, index: Int, side: Side) -> Vector {
 }
 
 pub fn Ring.points(self) -> List<Vector> { List.filled_by(@stations.size, index => @point(index)) }
+
+// This is what fitting means on the paper, where a wheel's radius is 2 for each tooth. The wheel
+// touches the point that it rests on, and no point of the ring is within it.
+pub proof fn touches_without_cutting(
+  ring: Ring,
+  side: Side,
+  wheel: WheelTeeth,
+  rest: Int,
+  other: Int,
+) {
+  require fit.rolls_freely(ring.stations, side, wheel)
+  claim ring.hub(rest, side, wheel).distance_to(ring.point(rest)) <= 2.0 * F64(wheel) + 0.1
+  claim ring.hub(rest, side, wheel).distance_to(ring.point(other)) >= 2.0 * F64(wheel) - 0.1
+
+  fit.clears_by_its_radius(ring.stations, side, wheel, ring.station(rest), ring.station(other))
+  (x, y) = ring.station(rest).hub(side, wheel)
+  prove x.abs() <= 2_000_000 and y.abs() <= 2_000_000 by { cases side }
+  converts_distance(x, y, ring.station(rest).x, ring.station(rest).y, wheel)
+  converts_distance(x, y, ring.station(other).x, ring.station(other).y, wheel)
+}
+
+proof fn converts_distance(
+  hub_x: Offset,
+  hub_y: Offset,
+  x: Coordinate,
+  y: Coordinate,
+  wheel: WheelTeeth,
+) {
+  spec squared = (x - hub_x) * (x - hub_x) + (y - hub_y) * (y - hub_y)
+  spec distance = in_units(hub_x, hub_y).distance_to(in_units(x, y))
+  claim if squared >= wheel * 1999 * wheel * 1999 { distance >= 2.0 * F64(wheel) - 0.1 }
+  claim if squared <= wheel * 2001 * wheel * 2001 { distance <= 2.0 * F64(wheel) + 0.1 }
+
+  measures_alike(hub_x, hub_y, x, y)
+  prove 0 <= squared <= 1 << 46
+  takes_the_root(distance, squared, wheel)
+}
+
+proof fn measures_alike(hub_x: Offset, hub_y: Offset, x: Coordinate, y: Coordinate) {
+  spec distance = in_units(hub_x, hub_y).distance_to(in_units(x, y))
+  claim 0.0 <= distance <= 5000.0
+  claim (
+    distance * distance * 1e6 - F64((x - hub_x) * (x - hub_x) + (y - hub_y) * (y - hub_y))
+  ).abs() <= 10.0
+}
+
+proof fn takes_the_root(distance: F64, squared: Int, wheel: WheelTeeth) {
+  require 0 <= squared <= 1 << 46, 0.0 <= distance <= 5000.0
+  require (distance * distance * 1e6 - F64(squared)).abs() <= 10.0
+  claim if squared >= wheel * 1999 * wheel * 1999 { distance >= 2.0 * F64(wheel) - 0.1 }
+  claim if squared <= wheel * 2001 * wheel * 2001 { distance <= 2.0 * F64(wheel) + 0.1 }
+}
