@@ -16,14 +16,18 @@ test "a suggestion is no larger than its side takes" {
   expect Density.all.map(density => suggestion(narrow, :outside, density)) == [25, 22, 23]
 }
 
-test "a ring with a prime number of teeth has no sparse wheel" {
-  expect suggestion(round_ring(97), :inside, :sparse) is none
+// This ellipse bends like a wheel of 12.4 teeth. Petals from 8, 9 and 10 are 4, 3 and 2 teeth
+// apart.
+test "a side that only takes a few wheels has no suggestion for some kinds of lace" {
+  slim = ring_like(ellipse(3.1, 1.0, count: 8000), 84)
+  expect slim.wheels(:inside) == [8, 9, 10]
+  expect Density.all.map(density => suggestion(slim, :inside, density)) == [8, 10, none]
 }
 
 test "a wheel that no longer fits gives way to the largest that does" {
   choice = Choice { side: :inside, wheel: :exactly(50), hole: 70, shift: 13 }
   expect choice.fitted_to(oval()) == Setup { side: :inside, wheel: 36, hole: 70, shift: 1 }
-  expect choice.fitted_to(round_ring(100))
+  expect choice.fitted_to(round_ring(300))
     == Setup { side: :inside, wheel: 50, hole: 70, shift: 13 }
 }
 

@@ -1,13 +1,9 @@
 // Turns a freehand stroke into a ring.
 import ./gearing { largest_ring, smallest_ring, steps_per_tooth }
 import ./outline
-import ./ring { Ring, radius_per_tooth, tooth_pitch }
+import ./ring { Ring, radius_per_tooth, teeth_multiple, tooth_pitch }
 import ./smoothing { smoothed }
 import ./vector { Bounds, Vector }
-
-// Many wheels share a factor with a multiple of 12, so such a ring can draw sparse lace as well as
-// dense. A ring with a prime number of teeth could only draw dense.
-const teeth_multiple = 12
 
 const shortest_stroke = 200.0
 const least_area = 4000.0

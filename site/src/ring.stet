@@ -14,6 +14,10 @@ pub const tooth_pitch = 2.0 * pi * radius_per_tooth
 const shortest_step = 6157
 const longest_step = 6409
 
+// Many wheels share a factor with a multiple of 12, so such a ring can draw sparse lace as well as
+// dense. A ring with a prime number of teeth could only draw dense.
+pub const teeth_multiple = 12
+
 // Teeth stand out from a gear's rim, so a wheel needs the room of a slightly larger one.
 const clearance = 2
 
@@ -24,6 +28,7 @@ pub type Ring {
   inside: Room,
   outside: Room,
 }
+  claim 48 <= @teeth <= 360 and @teeth % 12 == 0
   claim @stations.size == @teeth * steps_per_tooth
   claim every index in 0..@stations.size { is_on_the_rim(@stations, index) }
   claim every teeth: Teeth {
@@ -45,10 +50,11 @@ spec fn is_on_the_rim(stations: [Station], index: Int) -> Bool {
 }
 
 // Returns none unless the points are a step apart, run clockwise, never double back and make a
-// whole number of teeth.
+// multiple of 12 teeth.
 pub fn Ring.through(points: [Vector]) -> Ring? {
   teeth = try RingTeeth.of(points.size / steps_per_tooth)
-  if points.size != teeth * steps_per_tooth or outline.area(points) <= 0.0 { return none }
+  if points.size % (teeth_multiple * steps_per_tooth) != 0 { return none }
+  if outline.area(points) <= 0.0 { return none }
   var places = List<Place>()
   for point in points {
     places.push(Place {

@@ -1,4 +1,5 @@
 import ./example
+import ./helpers { ellipse }
 import ./shapes { Shape }
 
 // The example's passes, and then one on a heart, with a star lying on the paper.
@@ -18,13 +19,20 @@ test "a sheet reads back just as it was, and each ring is saved once" {
   expect read(json.encode(saved))?.restored() == sheet
 }
 
+fn round_rim(teeth: Size) -> List<(Coordinate, Coordinate)> {
+  radius = 2000.0 * F64(teeth)
+  ellipse(radius, radius, count: 2 * teeth)
+    .map(point => (point.x.to_int_clamped(), point.y.to_int_clamped()))
+}
+
 test "a sheet that the page couldn't have made isn't read" {
   var saved = SavedSheet.of(with_three_rings())
-  match each(0..5) {
+  match each(0..6) {
     0 => saved.passes[0].setup.wheel = 64
     1 => saved.passes[0].ring = 3
     2 => saved.rings[1].truncate(200)
     3 => saved.rings.clear()
+    4 => saved.rings.push(round_rim(100))
     else => saved.passes = List.filled(17, saved.passes[0])
   }
 
