@@ -17,7 +17,16 @@ pub table density_at(petal_spacing: Int) -> Density {
   else  => :sparse
 }
 
+spec fn petals(ring: Ring, wheel: WheelTeeth) -> Int {
+  Gearing { ring: ring.teeth, wheel }.petals()
+}
+
 pub fn density_of(ring: Ring, wheel: WheelTeeth) -> Density {
+  claim (result == :dense) == (petals(ring, wheel) == ring.teeth)
+  claim (result == :medium)
+    == (2 * petals(ring, wheel) == ring.teeth or 3 * petals(ring, wheel) == ring.teeth)
+  claim (result == :sparse) == (4 * petals(ring, wheel) <= ring.teeth)
+
   density_at(Gearing { ring: ring.teeth, wheel }.petal_spacing())
 }
 
@@ -34,6 +43,29 @@ pub fn suggestion(ring: Ring, side: Side, density: Density) -> WheelTeeth? {
 
   suitable = ring.wheels(side).filter(wheel => density_of(ring, wheel) == density)
   suitable.min_by(wheel => (ring.teeth % wheel == 0, (5 * wheel - ring.teeth).abs()))
+}
+
+// On one ring, whichever their sides, a denser suggestion always has more petals.
+pub proof fn denser_has_more_petals(
+  ring: Ring,
+  side: Side,
+  other_side: Side,
+  thinner: Density,
+  denser: Density,
+) {
+  require (thinner, denser) is (:sparse, :medium) | (:sparse, :dense) | (:medium, :dense)
+  claim if suggestion(ring, side, thinner) is some(one)
+      and suggestion(ring, other_side, denser) is some(other) {
+    petals(ring, one) < petals(ring, other)
+  }
+}
+
+// This is why a ring has a multiple of 12 teeth.
+pub proof fn has_sparse_lace(ring: Ring, side: Side) {
+  claim (suggestion(ring, side, :sparse) is none) == ring.wheels(side).is_empty()
+
+  prove ring.teeth.gcd(8) % 4 == 0
+  prove density_of(ring, 8) == :sparse
 }
 
 // Someone who picked a suggestion gets the same kind of lace on their next ring.
@@ -63,6 +95,21 @@ table opposite(side: Side) -> Side {
 pub fn Choice.fitted_to(self, ring: Ring) -> Setup? {
   claim if result is some(setup) { ring.takes(setup.side, setup.wheel) }
   claim (result is none) == (ring.wheels(:inside).is_empty() and ring.wheels(:outside).is_empty())
+
+  // What was asked for is only changed where it doesn't fit.
+  claim if result is some(setup) {
+    setup.hole == @hole and (setup.side == @side or ring.wheels(@side).is_empty())
+  }
+
+  claim if result is some(setup) and @wheel is :exactly(wanted) and ring.takes(setup.side, wanted) {
+    setup.wheel == wanted
+  }
+
+  claim if result is some(setup)
+      and @wheel is :suggested(density)
+      and suggestion(ring, setup.side, density) is some(wheel) {
+    setup.wheel == wheel
+  }
 
   side = if ring.wheels(@side).is_empty() { opposite(@side) } else { @side }
   largest = try ring.wheels(side).last()

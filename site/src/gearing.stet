@@ -71,4 +71,41 @@ pub fn Gearing.petals(self) -> Int {
 }
 
 // How many of the ring's teeth there are from one petal to the next, once all have been drawn.
-pub fn Gearing.petal_spacing(self) -> Int { @ring.gcd(@wheel) }
+pub fn Gearing.petal_spacing(self) -> Int {
+  claim result >= 1 and result * @petals() == @ring and result * @laps() == @wheel
+
+  proof spaces_by_common_factor(self, @ring.gcd(@wheel))
+  @ring.gcd(@wheel)
+}
+
+proof fn spaces_by_common_factor(gearing: Gearing, factor: Int) {
+  require factor == gearing.ring.gcd(gearing.wheel)
+  claim factor * gearing.petals() == gearing.ring and factor * gearing.laps() == gearing.wheel
+
+  (ring, wheel, laps, petals) = (gearing.ring, gearing.wheel, gearing.laps(), gearing.petals())
+
+  // The laps divide the wheel's teeth, or else the remainder would be fewer laps that came out
+  // even.
+  (spacing, rest) = (wheel / laps, wheel % laps)
+  prove rest * ring == (ring - spacing * petals) * wheel
+  is_multiple(rest * ring, ring - spacing * petals, wheel)
+  prove comes_out_even(gearing, rest)
+  prove rest == 0
+  prove ring == spacing * petals
+
+  // So the spacing is a common factor. A greater one would also bring the pen home in fewer laps.
+  is_multiple(ring, petals, spacing)
+  is_multiple(wheel, laps, spacing)
+  prove factor % spacing == 0
+  prove spacing <= factor
+  prove (wheel / factor) * ring == (ring / factor) * wheel
+  is_multiple((wheel / factor) * ring, ring / factor, wheel)
+  prove comes_out_even(gearing, wheel / factor)
+  prove laps <= wheel / factor
+  prove spacing == factor
+}
+
+proof fn is_multiple(product: Int, times: Int, part: Int) {
+  require part > 0, product == times * part
+  claim product % part == 0
+}

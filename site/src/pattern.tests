@@ -1,5 +1,6 @@
 import ./cutter
 import ./helpers { pattern_on, round_ring }
+import ./outline
 import ./shapes { Shape }
 
 test "inside a circle, the pen draws the textbook's hypotrochoid" {
@@ -43,4 +44,22 @@ test "on a lumpy ring, the wheel rolls without slipping and the ink stays in its
     expect was.distance_to(will_be) < 0.6
     expect bounds.low.x <= now.pen.x <= bounds.high.x and bounds.low.y <= now.pen.y <= bounds.high.y
   }
+}
+
+// Inside a circle, the tip of a petal is where the line comes nearest to the ring.
+test "the line has as many petals as its gears say, evenly spaced" {
+  (wheel, petals) = each((32, 3), (36, 8), (33, 32), (34, 48), (35, 96))
+  pattern = pattern_on(round_ring(96), Setup { side: :inside, wheel, hole: 75 })
+  line = List.filled_by(pattern.gearing().steps(), step => pattern.pose(step).pen)
+  var teeth_at_tips = List<Int>()
+  for step, point in line {
+    (before, after) = (outline.at(line, step - 1), outline.at(line, step + 1))
+    if point.length() > max(before.length(), after.length()) {
+      teeth_at_tips.push((point.angle() * 96.0 / tau).round().to_int_clamped().floor_mod(96))
+    }
+  }
+
+  expect pattern.gearing().petals() == petals
+  expect teeth_at_tips.sorted()
+    == List.filled_by(petals, petal => petal * pattern.gearing().petal_spacing())
 }
