@@ -18,7 +18,7 @@ pub fn sheet() -> Sheet {
     panic("a puddle makes a ring")
   }
 
-  var example = Sheet { shape }
+  var example = Sheet(shape)
   for (setup, pen) in passes {
     example.add(Pattern.of(shape.ring, setup) else panic("the example's wheels fit"), pen)
   }

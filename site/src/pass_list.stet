@@ -12,12 +12,6 @@ fn summary(pass: Pass) -> Text {
 
 fn name(pass: Pass) -> Text { "pass {pass.id}" }
 
-fn reorder(move: sortable.Move<Int>) {
-  var from_the_top = studio.sheet.passes.reversed()
-  move.apply(edit from_the_top, pass => pass.id)
-  studio.restack(from_the_top.reversed())
-}
-
 pub view PassList() {
   <section class="panel" aria-labelledby="passes-title" tabindex="-1">
     <header><h2 id="passes-title">"Passes"</h2></header>
@@ -31,7 +25,7 @@ pub view PassList() {
         name={pass => name(pass)}
         label="Passes, from the top down"
         by_handle_only={true}
-        on.move={reorder(value)}
+        on.move={studio.restack(value.id, value.before)}
       >
         view row(pass) { <PassRow pass={pass}/> }
       </Sortable>

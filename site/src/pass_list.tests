@@ -1,5 +1,7 @@
 import test_tabs { css }
-import ./page_helpers { blue_pass, gold_pass, inked, open_on_circle, open_with_two_passes }
+import ./page_helpers {
+  blue_pass, gold_pass, inked, open_on_circle, open_with_two_passes, roll_to_the_end,
+}
 
 with test_tabs
 
@@ -34,6 +36,19 @@ test "a pass can be moved to the top" {
   tab.press("up")
   tab.press("space")
   expect inked(tab) == [blue_pass, gold_pass]
+}
+
+test "a pass can be moved to the middle, and to the bottom" {
+  tab = open_with_two_passes()
+  tab.click("Rose ink")
+  roll_to_the_end(tab)
+  rose_pass = "#ff7aa8 2.6 8"
+  (places, expected) =
+    each((1, [gold_pass, rose_pass, blue_pass]), (2, [rose_pass, gold_pass, blue_pass]))
+  tab.press_in("Move pass 3", "space")
+  for _ in 0..places { tab.press("down") }
+  tab.press("space")
+  expect inked(tab).join(", ") == expected.join(", ")
 }
 
 test "picking the next ink doesn't disturb the pass that's being drawn" {

@@ -22,7 +22,14 @@ pub data SavedSheet is Json {
 
 pub data SavedPass is Json { ring: Size, setup: Setup, pen: Pen, is_hidden: Bool = false }
 
+spec fn SavedPass.describes(self, pass: Pass) -> Bool {
+  @setup == pass.pattern.setup and @pen == pass.pen and @is_hidden == pass.is_hidden
+}
+
 pub fn SavedSheet.of(sheet: Sheet) -> SavedSheet {
+  claim result.paper == sheet.paper and result.passes.size == sheet.passes.size
+  claim every index, pass in sheet.passes { result.passes[index].describes(pass) }
+
   var rings: List<Frozen<Ring>> = [sheet.shape.ring], passes = List<SavedPass>()
   for pass in sheet.passes {
     ring = rings.find(pass.pattern.ring) else rings.size
@@ -48,25 +55,29 @@ pub fn SavedSheet.of(sheet: Sheet) -> SavedSheet {
 
 // Returns none if it isn't a sheet that the page could have made.
 pub fn SavedSheet.restored(self) -> Sheet? {
+  // No pass is dropped, changed or put out of order.
+  claim if result is some(sheet) {
+    sheet.paper == @paper
+      and sheet.passes.size == @passes.size
+      and every index, pass in sheet.passes { @passes[index].describes(pass) }
+  }
+
   if @passes.size > most_passes { return none }
-  var rings = List<Frozen<Ring>>(), passes = List<Pass>()
+  var rings = List<Frozen<Ring>>()
   for points in @rings {
     rings.push(
       Frozen.of(try Ring.through(points.map(((x, y)) => vector_of(x, y) / F64(grains_per_unit))))
     )
   }
 
-  for index, pass in @passes {
+  sketch = Frozen.of(@sketch.map(((x, y)) => vector_of(x, y)))
+  var sheet = Sheet(Loop { sketch, smoothing: @smoothing, ring: try rings.first() }, paper: @paper)
+  for pass in @passes {
     pattern = try Pattern.of(try rings.get(pass.ring), pass.setup)
-    passes.push(Pass { id: index + 1, pattern, pen: pass.pen, is_hidden: pass.is_hidden })
+    sheet.add(pattern, pass.pen, is_hidden: pass.is_hidden)
   }
 
-  sketch = Frozen.of(@sketch.map(((x, y)) => vector_of(x, y)))
-  Sheet {
-    shape: Loop { sketch, smoothing: @smoothing, ring: try rings.first() },
-    paper: @paper,
-    passes,
-  }
+  sheet
 }
 
 fn vector_of(x: Int, y: Int) -> Vector { Vector { x: F64(x), y: F64(y) } }

@@ -8,8 +8,10 @@ fn with_three_rings() -> Sheet {
   heart = Loop.cut(Shape.heart.sketch(), 20)
   setup = Setup { side: :outside, wheel: 18, hole: 120, shift: 1 }
   sheet.add(Pattern.of(heart.ring, setup) else panic("it fits"), Pen { ink: :sky, nib: :bold })
-  sheet.passes[1].is_hidden = true
-  Sheet { ..sheet, shape: Loop.cut(Shape.star.sketch(), 40), paper: :cream }
+  sheet.set_hidden(2, true)
+  sheet.shape = Loop.cut(Shape.star.sketch(), 40)
+  sheet.paper = :cream
+  sheet
 }
 
 test "a sheet reads back just as it was, and each ring is saved once" {
@@ -23,6 +25,13 @@ fn round_rim(teeth: Size) -> List<(Coordinate, Coordinate)> {
   radius = 2000.0 * F64(teeth)
   ellipse(radius, radius, count: 2 * teeth)
     .map(point => (point.x.to_int_clamped(), point.y.to_int_clamped()))
+}
+
+test "a full sheet reads back" {
+  var sheet = example.sheet()
+  for _ in 0..20 { sheet.add(sheet.passes[0].pattern, Pen { ink: :lime }) }
+  expect sheet.passes.size == 16
+  expect read(json.encode(SavedSheet.of(sheet)))?.restored() == sheet
 }
 
 test "a sheet that the page couldn't have made isn't read" {

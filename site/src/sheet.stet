@@ -1,7 +1,7 @@
 // A sheet of paper, with the ring that's lying on it.
 import ./cutter { Smoothing }
 import ./pattern { Pattern }
-import ./pens { Paper, Pen }
+import ./pens { Ink, Paper, Pen }
 import ./ring { Ring }
 import ./vector { Bounds, Vector }
 
@@ -20,14 +20,67 @@ pub data Pass { key id: Int, pattern: Pattern, pen: Pen, is_hidden: Bool = false
 pub const most_passes = 16
 
 // The passes are in the order that they're drawn, so the last is on top.
-pub data Sheet { shape: Loop, paper: Paper = :midnight, passes: List<Pass> = [] }
+pub type Sheet { pub shape: Loop, pub paper: Paper, pub readonly passes: List<Pass> }
+  claim @passes.size <= 16
 
-pub fn Sheet.is_full(self) -> Bool { @passes.size >= most_passes }
+  // A pass is found by its id, so nothing that's done to one reaches another.
+  claim every later, pass in @passes {
+    every earlier in 0..later { @passes[earlier].id != pass.id }
+  }
 
-pub fn Sheet.add(edit self, pattern: Pattern, pen: Pen) {
-  id = (@passes.map(pass => pass.id).max() else 0) + 1
-  if not @is_full() { @passes.push(Pass { id, pattern, pen }) }
+pub fn Sheet.new(shape: Loop, paper: Paper = :midnight) -> Sheet {
+  claim identical(result.shape, shape) and result.paper == paper and result.passes.is_empty()
+
+  Sheet { shape, paper, passes: [] }
 }
+
+pub fn Sheet.is_full(self) -> Bool {
+  claim result == (@passes.size == 16)
+
+  @passes.size >= most_passes
+}
+
+// Lays a pass on top, unless the sheet is full.
+pub fn Sheet.add(edit self, pattern: Pattern, pen: Pen, is_hidden: Bool = false) {
+  claim identical(self, Sheet { ..old self, passes: @passes })
+  claim if old @is_full() { @passes == old @passes } else {
+    @passes.last() is some(top) and @passes == old @passes + [Pass { id: top.id, pattern, pen, is_hidden }]
+  }
+
+  id = (@passes.map(pass => pass.id).max() else 0) + 1
+  if not @is_full() { @passes.push(Pass { id, pattern, pen, is_hidden }) }
+}
+
+pub fn Sheet.clear(edit self) { @passes.clear() }
+
+pub fn Sheet.delete(edit self, id: Int) {
+  claim @passes == old @passes.filter(pass => pass.id != id)
+
+  @passes.retain(pass => pass.id != id)
+}
+
+pub fn Sheet.recolor(edit self, id: Int, ink: Ink) {
+  claim @passes == old @passes.map(pass => if pass.id == id { Pass { ..pass, pen: Pen { ..pass.pen, ink } } } else { pass })
+
+  @passes[@place_of(id) else return].pen.ink = ink
+}
+
+pub fn Sheet.set_hidden(edit self, id: Int, is_hidden: Bool) {
+  claim @passes == old @passes.map(pass => if pass.id == id { Pass { ..pass, is_hidden } } else { pass })
+
+  @passes[@place_of(id) else return].is_hidden = is_hidden
+}
+
+// Moves a pass to lie just over another, or else to the bottom.
+pub fn Sheet.restack(edit self, id: Int, over: Int?) {
+  claim is_permutation(@passes, old @passes)
+
+  pass = @passes.remove(@place_of(id) else return)
+  below = @passes.find_where(other => other.id == over) else -1
+  @passes.insert(below + 1, pass)
+}
+
+fn Sheet.place_of(self, id: Int) -> Size? { @passes.find_where(pass => pass.id == id) }
 
 pub fn Sheet.ends_with(self, pattern: Pattern, pen: Pen) -> Bool {
   @passes.last() is some(top) and not top.is_hidden and top.pen == pen and top.pattern == pattern

@@ -9,7 +9,7 @@ import ./pattern { Pattern }
 import ./pens { Ink, Paper, Pen }
 import ./rolling
 import ./saved { SavedSheet }
-import ./sheet { Loop, Pass, Sheet }
+import ./sheet { Loop, Sheet }
 import ./vector { Vector }
 
 var example = example.sheet()
@@ -64,7 +64,7 @@ pub fn lay_ring(sketch: [Vector]) {
   clears = @is_example
   change(it => {
     it.shape = shape
-    if clears { it.passes.clear() }
+    if clears { it.clear() }
   })
 }
 
@@ -90,18 +90,12 @@ pub fn roll(pattern: Pattern, pen: Pen) {
 }
 
 pub fn replace(sheet: Sheet) { change(it => it = sheet) }
-pub fn clear() { change(it => it.passes.clear()) }
+pub fn clear() { change(it => it.clear()) }
 pub fn set_paper(paper: Paper) { change(it => it.paper = paper) }
-pub fn restack(passes: [Pass]) { change(it => it.passes = passes) }
-pub fn delete(id: Int) { change(it => it.passes.retain(pass => pass.id != id)) }
-pub fn recolor(id: Int, ink: Ink) { change_pass(id, pass => pass.pen.ink = ink) }
-pub fn set_hidden(id: Int, is_hidden: Bool) { change_pass(id, pass => pass.is_hidden = is_hidden) }
-
-fn change_pass(id: Int, make_change: fn(edit Pass)) {
-  change(it => if edit it.passes.first_where(pass => pass.id == id) is some(pass) {
-    make_change(edit pass)
-  })
-}
+pub fn restack(id: Int, over: Int?) { change(it => it.restack(id, over)) }
+pub fn delete(id: Int) { change(it => it.delete(id)) }
+pub fn recolor(id: Int, ink: Ink) { change(it => it.recolor(id, ink)) }
+pub fn set_hidden(id: Int, is_hidden: Bool) { change(it => it.set_hidden(id, is_hidden)) }
 
 fn change(make_change: fn(edit Sheet)) {
   var changed = @sheet
