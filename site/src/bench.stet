@@ -1,6 +1,7 @@
 // The wheel and the pen that are set out for the next pass.
 import ./choice { Choice, Density, WheelChoice }
 import ./fit { Side }
+import ./journey { OnShow }
 import ./pattern { Hole, Pattern, Shift }
 import ./pens { Ink, Nib, Pen }
 import ./rolling
@@ -12,6 +13,13 @@ pub var pen = last_pen()
 // This is none if the ring takes no wheel on either side.
 pub live pattern = pattern_for(@choice)
 pub live side = @pattern?.setup.side else @choice.side
+
+pub live on_show = OnShow.of(rolling.journey, @pattern)
+
+// The ring and the controls go by the bench, so they have to agree with the pass that's rolling.
+tested claim if rolling.journey is some(it) {
+  @pattern == it.pass.pattern and studio.sheet.passes.last() == it.pass and not it.pass.is_hidden
+}
 
 fn pattern_for(wanted: Choice) -> Pattern? {
   Pattern.of(studio.ring, try wanted.fitted_to(studio.ring.value))

@@ -21,8 +21,9 @@ pub live is_drawing = @stroke.size > 1
 pub live can_turn_wheel = rolling.is_rolling and rolling.is_paused
 
 fn is_on_wheel(point: Vector) -> Bool {
-  pattern = rolling.pass?.pattern else return false
-  pattern.pose(rolling.steps).hub.distance_to(point) <= pattern.wheel_radius() + grip_margin
+  journey = rolling.journey else return false
+  pattern = journey.pass.pattern
+  pattern.pose(journey.run.steps).hub.distance_to(point) <= pattern.wheel_radius() + grip_margin
 }
 
 pub fn press(id: Int, at: Vector) {
@@ -34,8 +35,8 @@ pub fn press(id: Int, at: Vector) {
 
 pub fn move(id: Int, to: Vector) {
   if @pointer != id { return }
-  if @holds_wheel and rolling.pass is some(pass) {
-    rolling.roll(pass.pattern.steps_toward(to, rolling.steps))
+  if @holds_wheel and rolling.journey is some(journey) {
+    rolling.roll(journey.pass.pattern.steps_toward(to, journey.run.steps))
   } else if @stroke.last() is some(last) and last.distance_to(to) >= 3.0 {
     @stroke.push(to)
   }

@@ -32,6 +32,7 @@ pub fn Run.is_over(self) -> Bool {
 
 pub fn Run.whole_laps(self) -> Int {
   claim 0 <= result <= @gearing.laps()
+  claim result * 2 * @gearing.ring <= @steps < (result + 1) * 2 * @gearing.ring
   claim (result == @gearing.laps()) == @is_over()
 
   @steps / @gearing.steps_per_lap()

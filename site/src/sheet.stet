@@ -43,8 +43,11 @@ pub fn Sheet.is_full(self) -> Bool {
 // Lays a pass on top, unless the sheet is full.
 pub fn Sheet.add(edit self, pattern: Pattern, pen: Pen, is_hidden: Bool = false) {
   claim identical(self, Sheet { ..old self, passes: @passes })
-  claim if old @is_full() { @passes == old @passes } else {
-    @passes.last() is some(top) and @passes == old @passes + [Pass { id: top.id, pattern, pen, is_hidden }]
+  claim if old @is_full() {
+    @passes == old @passes
+  } else {
+    @passes.last() is some(top)
+      and @passes == old @passes + [Pass { id: top.id, pattern, pen, is_hidden }]
   }
 
   id = (@passes.map(pass => pass.id).max() else 0) + 1
@@ -60,13 +63,18 @@ pub fn Sheet.delete(edit self, id: Int) {
 }
 
 pub fn Sheet.recolor(edit self, id: Int, ink: Ink) {
-  claim @passes == old @passes.map(pass => if pass.id == id { Pass { ..pass, pen: Pen { ..pass.pen, ink } } } else { pass })
+  claim @passes == old @passes.map(pass => if pass.id == id {
+    Pass { ..pass, pen: Pen { ..pass.pen, ink } }
+  } else {
+    pass
+  })
 
   @passes[@place_of(id) else return].pen.ink = ink
 }
 
 pub fn Sheet.set_hidden(edit self, id: Int, is_hidden: Bool) {
-  claim @passes == old @passes.map(pass => if pass.id == id { Pass { ..pass, is_hidden } } else { pass })
+  claim @passes
+    == old @passes.map(pass => if pass.id == id { Pass { ..pass, is_hidden } } else { pass })
 
   @passes[@place_of(id) else return].is_hidden = is_hidden
 }

@@ -3,6 +3,7 @@
 import ./bench
 import ./gears { RingGear, TightestSpot, WheelGear }
 import ./hand
+import ./journey { dry_laps }
 import ./lace { Inked, Laps }
 import ./paths
 import ./rolling
@@ -10,7 +11,12 @@ import ./studio
 import ./vector { Vector }
 
 live paper = studio.sheet.paper
-live pen_in_wheel = if rolling.is_rolling { rolling.pass?.pen else bench.pen } else { bench.pen }
+
+live pen_in_wheel = if rolling.is_rolling {
+  rolling.journey?.pass.pen else bench.pen
+} else {
+  bench.pen
+}
 
 // The view draws back, a notch at a time, whenever something would run off its edge.
 live ink_reach = studio.sheet.reach()
@@ -46,8 +52,12 @@ pub view Stage() {
     </svg>
     <svg class="wet" viewBox={@view_box}><WetInk/></svg>
     <svg class="gears" viewBox={@view_box}>
-      if bench.pattern is some(pattern) {
-        <WheelGear pattern={pattern} steps={rolling.steps} color={@pen_in_wheel.ink.on(@paper)}/>
+      if bench.on_show is some(wheel) {
+        <WheelGear
+          pattern={wheel.pattern}
+          steps={wheel.run.steps}
+          color={@pen_in_wheel.ink.on(@paper)}
+        />
       }
     </svg>
     if hand.is_drawing {
@@ -64,10 +74,7 @@ pub view Stage() {
 view Ink() {
   for pass in studio.sheet.visible() {
     <Inked class="pass" pen={pass.pen} paper={@paper}>
-      <Laps
-        pattern={pass.pattern}
-        count={if rolling.pass?.id == pass.id { rolling.whole_laps } else { none }}
-      />
+      <Laps pattern={pass.pattern} count={dry_laps(pass, rolling.journey)}/>
     </Inked>
   }
   if bench.pattern is some(pattern) and not studio.sheet.shows(pattern) {
@@ -77,10 +84,9 @@ view Ink() {
 
 // The lap that the pen is on.
 view WetInk() {
-  if rolling.is_rolling and rolling.pass is some(pass) {
-    from = rolling.whole_laps * pass.pattern.gearing().steps_per_lap()
-    <Inked pen={pass.pen} paper={@paper}>
-      <path d={paths.ink(pass.pattern, from, rolling.steps)}/>
+  if rolling.is_rolling and rolling.journey is some(journey) {
+    <Inked pen={journey.pass.pen} paper={@paper}>
+      <path d={journey.wet_ink()}/>
     </Inked>
   }
 }

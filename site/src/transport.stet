@@ -1,9 +1,8 @@
 // The bar below the paper, which starts and stops the wheel and counts its laps.
 import icons { Icon }
 import ./bench
-import ./gearing { Gearing }
 import ./rolling
-import ./run { Speed }
+import ./run { Run, Speed }
 import ./sheet { most_passes }
 import ./studio
 
@@ -16,10 +15,10 @@ pub fn go() {
   studio.roll(bench.pattern else return, bench.pen)
 }
 
-fn status(gearing: Gearing) -> Text {
-  laps = gearing.laps().with_noun("lap", "laps")
-  if rolling.is_rolling { return "Lap {rolling.whole_laps + 1} of {gearing.laps()}" }
-  if rolling.is_home { return "Home after {laps}" }
+fn status(run: Run) -> Text {
+  laps = run.gearing.laps().with_noun("lap", "laps")
+  if rolling.is_rolling { return "Lap {run.whole_laps() + 1} of {run.gearing.laps()}" }
+  if run.is_over() { return "Home after {laps}" }
   if @can_roll { "{laps} to come home" } else { "A sheet holds {most_passes} passes" }
 }
 
@@ -49,8 +48,8 @@ pub view Transport() {
     >
       <Icon name={icons.skip_forward}/>
     </button>
-    if bench.pattern is some(pattern) {
-      <Progress gearing={pattern.gearing()}/>
+    if bench.on_show is some(wheel) {
+      <Progress run={wheel.run}/>
     } else {
       <p class="progress">"No wheel fits this loop."</p>
     }
@@ -64,12 +63,14 @@ pub view Transport() {
   </div>
 }
 
-view Progress(gearing: Gearing) {
+view Progress(run: Run) {
+  gearing = run.gearing
+
   <div class="progress">
-    <strong id="laps" role="status" aria-busy={rolling.is_rolling}>{status(gearing)}</strong>
+    <strong id="laps" role="status" aria-busy={rolling.is_rolling}>{status(run)}</strong>
     <small id="gearing">
       "{gearing.wheel} teeth on {gearing.ring} make {gearing.petals().with_noun("petal", "petals")}"
     </small>
-    <progress aria-label="Laps" max={gearing.steps()} value={rolling.steps}></progress>
+    <progress aria-label="Laps" max={gearing.steps()} value={run.steps}></progress>
   </div>
 }
