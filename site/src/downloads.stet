@@ -1,7 +1,6 @@
 // Gives a sheet to the person as a file.
 import browser
 import widgets/toasts
-import ./paths
 import ./pens { ink_opacity }
 import ./picture
 import ./sheet { Sheet }
@@ -28,6 +27,8 @@ pub fn png(sheet: Sheet, size: Int) -> List<u8>? {
 }
 
 fn paint(sheet: Sheet, brush: OffscreenCanvasRenderingContext2D, size: Int) {
+  claim stroke.calls.size == picture.layers(sheet).sum(layer => layer.laps.size)
+
   brush.fill_style = sheet.paper.color
   brush.fill_rect(0, 0, size, size)
 
@@ -35,9 +36,21 @@ fn paint(sheet: Sheet, brush: OffscreenCanvasRenderingContext2D, size: Int) {
   brush.scale(F64(size) / frame.size, F64(size) / frame.size)
   brush.translate(-frame.left, -frame.top)
   brush.global_alpha = ink_opacity
-  for pass in sheet.visible() {
-    brush.stroke_style = pass.pen.ink.on(sheet.paper)
-    brush.line_width = pass.pen.nib.width
-    for path in paths.laps(pass.pattern) { brush.stroke(Path2D(path)) }
+  layers = picture.layers(sheet)
+  for done, layer in layers {
+    invariant stroke.calls.size == layers[..done].sum(it => it.laps.size)
+
+    paint_layer(layer, brush)
   }
 }
+
+fn paint_layer(layer: picture.Layer, brush: OffscreenCanvasRenderingContext2D) {
+  claim stroke.calls.size == layer.laps.size
+  claim before stroke(_, path) { layer.laps.get(stroke.calls.size) == path }
+
+  brush.stroke_style = layer.color
+  brush.line_width = layer.width
+  for path in layer.laps { stroke(brush, path) }
+}
+
+fn stroke(brush: OffscreenCanvasRenderingContext2D, path: Str) { brush.stroke(Path2D(path)) }

@@ -63,6 +63,12 @@ pub proof fn is_away_until_the_end(gearing: Gearing, steps: Size) {
   }
 }
 
+// A second journey would go over the same ground as the first.
+pub proof fn repeats(gearing: Gearing, steps: Size) {
+  require steps <= 1 << 40
+  claim gearing.contact_after(gearing.steps() + steps) == gearing.contact_after(steps)
+}
+
 // The pen draws one petal for each turn of the wheel.
 pub fn Gearing.petals(self) -> Int {
   claim result * @wheel == @laps() * @ring

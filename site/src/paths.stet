@@ -1,4 +1,5 @@
 // Writes lines as the `d` of an SVG path.
+import ./gearing
 import ./pattern { Pattern }
 import ./vector { Vector }
 
@@ -26,17 +27,36 @@ pub fn polyline(points: [Vector]) -> Text {
 
 // What the pen draws from one step to another.
 pub fn ink(pattern: Pattern, from: Size, to: Size) -> Text {
+  require from <= to <= pattern.gearing().steps()
+
+  // The curve is asked to pass through the pen's place at each of those steps, and no others.
+  claim before curve(points) {
+    points.size == to - from + 3
+      and every step in from..=to { identical(points[step - from + 1], pattern.pose(step).pen) }
+  }
+
   // The line repeats, so the step before the first is the one before the last.
   before = from + pattern.gearing().steps() - 1
-  curve(List.filled_by(to - from + 3, index => pattern.pose(before + index).pen))
+  points = List.filled_by(to - from + 3, index => pattern.pose(before + index).pen)
+  prove every step in from..=to { identical(points[step - from + 1], pattern.pose(step).pen) } by {
+    gearing.repeats(pattern.gearing(), step)
+  }
+
+  curve(points)
 }
 
 // Each lap is a path of its own, so that the ink is darker where laps cross.
-pub fn lap(pattern: Pattern, index: Size) -> Text {
+fn lap(pattern: Pattern, index: Size) -> Text {
   length = pattern.gearing().steps_per_lap()
   ink(pattern, index * length, (index + 1) * length)
 }
 
+// Each starts where the one before it ended, and the last ends on the step that's home.
 pub fn laps(pattern: Pattern) -> List<Text> {
+  spec length = 2 * pattern.ring.teeth
+  claim result.size == pattern.gearing().laps()
+    and result.size * length == pattern.gearing().steps()
+  claim every index, path in result { path == ink(pattern, index * length, (index + 1) * length) }
+
   List.filled_by(pattern.gearing().laps(), index => lap(pattern, index))
 }
