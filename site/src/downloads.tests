@@ -1,0 +1,159 @@
+import test_tabs { BrowserTab, becomes_true }
+import ./page_helpers { open_on_circle, open_with_two_passes, roll_to_the_end }
+import ./png_helpers { Image }
+import ./vector { Vector }
+
+with test_tabs
+
+fn download_both(tab: BrowserTab) -> (Text, Image) {
+  tab.click("Save")
+  tab.click("Download SVG")
+  tab.click("Download PNG")
+  expect becomes_true(20s, () => tab.downloads().size == 2)
+  files = tab.downloads()
+  (files[0].text(), png_helpers.decode(files[1].body))
+}
+
+fn attribute(tag: Str, name: Str) -> Text {
+  (tag.cut_text(" {name}=\"").1 else panic("the tag has {name}")).cut('"').0
+}
+
+fn numbers(text: Str) -> List<F64> {
+  text.words().list().map(word => word.to_float() else panic("a number"))
+}
+
+// A color as red, green and blue, each from 0 to 255.
+data Color { red: F64, green: F64, blue: F64 }
+Color is vector
+
+fn Color.read(hex: Str) -> Color {
+  parts = [1, 3, 5].map(at => F64(hex[at..at + 2].parse_digits(16) else panic("a color")))
+  Color { red: parts[0], green: parts[1], blue: parts[2] }
+}
+
+// The browser rounds each time that it lays ink over ink.
+fn Color.matches(self, pixel: [u8]) -> Bool {
+  pixel[3] == 255
+    and (F64(pixel[0]) - @red).abs() <= 3.0
+    and (F64(pixel[1]) - @green).abs() <= 3.0
+    and (F64(pixel[2]) - @blue).abs() <= 3.0
+}
+
+// Points less than half a pixel apart along a path of M, C and S commands.
+fn traced(path: Str, corner: Vector, scale: F64) -> List<Vector> {
+  flat = numbers(path.replace("M", " ").replace("C", " ").replace("S", " "))
+  given = flat.chunks(2).map(pair => (Vector { x: pair[0], y: pair[1] } - corner) * scale)
+  var points = List<Vector>(), from = given[0], leaving = given[1]
+  for at in 2..given.size by 2 {
+    (arriving, to) = (given[at], given[at + 1])
+    length = from.distance_to(leaving) + leaving.distance_to(arriving) + arriving.distance_to(to)
+    count = (3.0 * length).to_int_clamped() + 2
+    for index in 0..count {
+      share = F64(index) / F64(count)
+      middle = leaving.toward(arriving, share)
+      early = from.toward(leaving, share).toward(middle, share)
+      points.push(early.toward(middle.toward(arriving.toward(to, share), share), share))
+    }
+
+    from = to
+    leaving = to * 2.0 - arriving
+  }
+
+  points
+}
+
+// How far the line is from the middle of each pixel that's near it.
+fn distances(line: [Vector], reach: F64, size: Int) -> Map<Int, F64> {
+  var nearest = Map<Int, F64>()
+  span = reach.ceil().to_int_clamped()
+  for point in line {
+    (column, row) = (point.x.to_int_clamped(), point.y.to_int_clamped())
+    expect span <= column < size - span and span <= row < size - span
+    for y in row - span..=row + span {
+      for x in column - span..=column + span {
+        distance = point.distance_to(Vector { x: F64(x) + 0.5, y: F64(y) + 0.5 })
+        if distance >= reach { continue }
+        edit least = nearest.get_or_insert(y * size + x, distance)
+        least = min(least, distance)
+      }
+    }
+  }
+
+  nearest
+}
+
+// A pixel this near the edge of a line may be only partly covered.
+const fringe = 1.0
+
+// Paints an SVG in the plainest way, from its text alone. It gives the paper's color, and that of
+// each pixel that a line touches, or none where that's up to the browser's antialiasing.
+fn painted(svg: Str, size: Int) -> (Color, Map<Int, Color?>) {
+  tags = svg.lines()
+  [left, top, width, _] = numbers(attribute(tags[0], "viewBox")) else panic("a viewBox")
+  (corner, scale) = (Vector { x: left, y: top }, F64(size) / width)
+  expect tags[1].starts_with("<rect x=\"{left}\" y=\"{top}\" width=\"{width}\" height=\"{width}\"")
+  paper = Color.read(attribute(tags[1], "fill"))
+
+  var pixels = Map<Int, Color?>(), group: Text = ""
+  for tag in tags {
+    if tag.starts_with("<g ") { group = tag }
+    if not tag.starts_with("<path ") { continue }
+    ink = Color.read(attribute(group, "stroke"))
+    opacity = numbers(attribute(group, "stroke-opacity"))[0]
+    half = numbers(attribute(group, "stroke-width"))[0] * scale / 2.0
+    line = traced(attribute(tag, "d"), corner, scale)
+    ends = distances([line[0], line[line.size - 1]], half + 2.0 * fringe, size)
+    for index, distance in distances(line, half + fringe, size) {
+      edit pixel = pixels.get_or_insert(index, paper)
+      is_covered = distance <= half - fringe and not ends.has(index)
+      pixel = if is_covered { pixel.map(under => under + (ink - under) * opacity) } else { none }
+    }
+  }
+
+  (paper, pixels)
+}
+
+// The heart isn't in the middle of its frame, and its three visible passes cross each other.
+test "the PNG shows the same picture as the SVG, pixel for pixel" {
+  set_time_limit(180s)
+  tab = open_on_circle()
+  tab.click("Heart")
+  tab.click("Cream")
+  for (teeth, ink, nib) in [
+    ("18", "Rose", "Bold"), ("16", "Lime", "Bold"), ("12", "Sky", "Regular"),
+    ("24", "Gold", "Bold"),
+  ] {
+    tab.type("Teeth", teeth)
+    tab.click("{ink} ink")
+    tab.click(nib)
+    roll_to_the_end(tab)
+  }
+
+  tab.click("Hide pass 2")
+  (svg, image) = download_both(tab)
+  (paper, inked) = painted(svg, image.size)
+  expect inked.count((_, color) => color is not none) > 20_000
+
+  var wrong = List<(Int, Int)>()
+  for index in 0..image.size * image.size {
+    expected = (inked.get(index) else some(paper)) else continue
+    if not expected.matches(image.pixel(index)) {
+      wrong.push((index % image.size, index / image.size))
+    }
+  }
+
+  expect wrong[..min(wrong.size, 10)] == []
+}
+
+// Each ink is 80% of its own color and 20% of the paper's.
+test "the PNG's commonest colors are the paper's and the two inks'" {
+  set_time_limit(180s)
+  (_, image) = download_both(open_with_two_passes())
+  expect image.pixel(0) == [0x12, 0x17, 0x2b, 255]
+  var counts = Map<List<u8>, Int>()
+  for index in 0..image.size * image.size by 7 { counts.get_or_insert(image.pixel(index), 0) += 1 }
+  commonest = counts.keys().sorted_by(color => -counts[color])
+  expect Color.read("#12172b").matches(commonest[0])
+  expect Color { red: 90.0, green: 148.6, blue: 212.6 }.matches(commonest[1])
+  expect Color { red: 207.6, green: 171.8, blue: 90.2 }.matches(commonest[2])
+}
