@@ -120,3 +120,17 @@ test "any scribble makes a sound ring or is refused" (
   stroke = polygon(corners.map(((x, y)) => (4 * Int(x), 4 * Int(y))))
   expect_sound(cut(closed(stroke), smoothing) catch Flaw(_) { return })
 }
+
+// This one was cut into a needle, and then offered wheels inside it.
+test "a saved sketch that's a sliver is refused" {
+  expect cut(polygon([(0, 1), (0, 0), (0, 0), (-1_428_594, 0)]), 14) fails Flaw.tangled
+}
+
+// The Smoothing slider cuts a saved sketch again, and saved text can hold any whole numbers.
+test "any saved sketch makes a sound ring or is refused" (
+  corners: [(Int, Int); 4],
+  smoothing: Smoothing,
+) {
+  set_time_limit(120s)
+  expect_sound(cut(polygon(corners), smoothing) catch Flaw(_) { return })
+}

@@ -38,7 +38,8 @@ pub type Ring {
     fit.rolls_freely(@stations, :outside, teeth) == (teeth <= @outside.teeth)
   }
 
-// Whether a station is a step from the next, and faces square to the line between its neighbors.
+// Whether a station is a step from the next, isn't the tip of a needle, and faces square to the
+// line between its neighbors.
 spec fn is_on_the_rim(stations: [Station], index: Int) -> Bool {
   require 0 <= index < stations.size
 
@@ -46,6 +47,7 @@ spec fn is_on_the_rim(stations: [Station], index: Int) -> Bool {
   before = stations[if index == 0 { stations.size - 1 } else { index - 1 }]
   after = stations[if index == stations.size - 1 { 0 } else { index + 1 }]
   fit.is_within(after.x - station.x, after.y - station.y, 6157, 6409)
+    and not fit.is_within(after.x - before.x, after.y - before.y, 0, 999)
     and station.is_square_to(after.x - before.x, after.y - before.y)
 }
 
@@ -88,16 +90,24 @@ fn stations_at(places: [Place]) -> List<Station>? {
   for index, place in places {
     before = places[if index == 0 { places.size - 1 } else { index - 1 }]
     after = places[if index == places.size - 1 { 0 } else { index + 1 }]
-    if before == after or not are_a_step_apart(place, after) { return none }
+    if doubles_back(before, after) or not are_a_step_apart(place, after) { return none }
     stations.push(Station(place.x, place.y, after.x - before.x, after.y - before.y))
   }
 
   stations
 }
 
+fn squared_span(one: Place, other: Place) -> Int {
+  (other.x - one.x) * (other.x - one.x) + (other.y - one.y) * (other.y - one.y)
+}
+
 fn are_a_step_apart(one: Place, other: Place) -> Bool {
-  (x, y) = (other.x - one.x, other.y - one.y)
-  shortest_step * shortest_step <= x * x + y * y <= longest_step * longest_step
+  shortest_step * shortest_step <= squared_span(one, other) <= longest_step * longest_step
+}
+
+// The two sides of a needle are so close that a wheel could seem to fit between their stations.
+fn doubles_back(before: Place, after: Place) -> Bool {
+  squared_span(before, after) < grains_per_unit * grains_per_unit
 }
 
 pub fn Ring.room(self, side: Side) -> Room {
