@@ -26,6 +26,8 @@ pub fn get(id: Str) -> Kept? { @records.all.get(id) }
 // A record is listed before it's stored, and storing it can fail.
 pub fn has(sheet: Sheet) -> Bool { @records.is_saved and is_listed(sheet) }
 
+tested claim if not @records.is_saved { not has(studio.sheet) }
+
 fn is_listed(sheet: Sheet) -> Bool {
   saved = SavedSheet.of(sheet)
   @records.all.any((_, kept) => kept.sheet == saved)

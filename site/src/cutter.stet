@@ -39,6 +39,8 @@ pub fn closed(stroke: [Vector]) -> List<Vector> {
 }
 
 pub fn cut(sketch: [Vector], smoothing: Smoothing) -> Ring {
+  claim before Ring.through(points) { not outline.crosses_itself(points) }
+
   if outline.area(sketch).abs() < least_area / 2.0 { fail Flaw.too_thin }
   rim = outline.clockwise(smoothed(sketch, F64(smoothing) * radius_per_tooth))
   teeth = teeth_for(rim)

@@ -33,6 +33,27 @@ test "a hidden pass isn't saved, and one that's still being drawn is saved whole
   expect tab.downloads()[0].text().lines().count(line => line.starts_with("<path")) == 8
 }
 
+// The inner pass alone reaches 312.2 - 60 + 88% of 60, and the frame is 14% wider.
+test "the close look and the SVG frame just the visible ink, in the paper's own pens" {
+  tab = open_with_two_passes()
+  tab.click("Hide pass 2")
+  tab.click("Save")
+  tab.click("Download SVG")
+  svg = tab.downloads()[0].text()
+  expect tab.attribute(css(".picture"), "viewBox") == "-348 -348 696 696"
+  expect svg.contains(`viewBox="-348 -348 696 696"`) and tab.count(css(".picture path")) == 5
+  for (name, value) in [("stroke", "#ffd166"), ("stroke-width", "1.4"), ("stroke-opacity", "0.8")] {
+    expect tab.attribute(css(".pass"), name) == value
+    expect tab.attribute(css(".picture g"), name) == value
+    expect svg.contains(" {name}=\"{value}\"")
+  }
+
+  on_paper =
+    List.filled_by(5, lap => tab.attribute(css(".pass path:nth-of-type({lap + 1})"), "d") else "")
+  expect svg.lines().filter(line => line.starts_with("<path")).join("")
+    == on_paper.map(path => "<path d=\"{path}\"/>").join("")
+}
+
 test "the PNG is 2400 pixels square, and has more in it for each pass" {
   tab = open_with_two_passes()
   for count in 1..=2 {

@@ -26,6 +26,13 @@ test "a new loop clears the example away, but never someone's own ink" {
   expect inked(tab) == [gold_pass, blue_pass]
 }
 
+test "the example's lace stays once one of its passes has been changed" {
+  tab = open_tab("/")
+  tab.type("Ink of pass 1", "Lime")
+  tab.click("Circle")
+  expect tab.count(css(".pass")) == 4
+}
+
 test "the sheet is still there after a reload, with the last wheel and pen set out" {
   tab = open_with_two_passes()
   last_lap = tab.attribute(css(".pass:nth-of-type(2) path:last-of-type"), "d")

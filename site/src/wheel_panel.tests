@@ -1,6 +1,6 @@
 import test_tabs { BrowserTab, css, open_tab, wait }
 import ./helpers { points_on, polygon }
-import ./page_helpers { draw, open_on_circle }
+import ./page_helpers { draw, open_on_circle, ring_teeth }
 import ./vector { Vector }
 
 with test_tabs
@@ -36,6 +36,28 @@ test "a wheel that's too large for a new ring, or for its other side, is put awa
 
   tab.click("Outside")
   expect tab.value("Teeth") == "64"
+}
+
+test "each side is offered its own wheels, from 8 teeth up" {
+  tab = open_tab("/")
+  tab.click(each("Heart", "Star", "Clover"))
+  tab.type("Smoothing", each("14", "28"))
+  for side in ["Inside", "Outside"] {
+    tab.click(side)
+    ring = ring_teeth(tab).cut(' ').0.to_int() else panic("a number")
+    largest = tab.attribute("Teeth", "max")?.to_int() else panic("a number")
+    expect tab.attribute("Teeth", "min") == "8"
+    offered = tab.texts(css(".suggestion small")).map(text => text.cut(' ').0.to_int())
+    expect offered
+      == [(4, 64), (2, 3), (1, 1)]
+        .map(((closest, widest)) => {
+          List
+            .filled_by(largest - 7, index => index + 8)
+            .filter(wheel => closest <= ring.gcd(wheel) <= widest)
+            .min_by(wheel => (ring % wheel == 0, (5 * wheel - ring).abs()))
+        })
+        .list()
+  }
 }
 
 test "more smoothing makes room for larger wheels" {
