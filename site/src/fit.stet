@@ -88,9 +88,7 @@ pub proof fn clears_by_its_radius(
   claim squared_distance(rest.hub(side, teeth), other) >= teeth * 1999 * teeth * 1999
 
   prove squared_distance(rest.hub(side, teeth), rest)
-      == teeth * teeth * (rest.inward_x * rest.inward_x + rest.inward_y * rest.inward_y) by {
-    cases side
-  }
+    == teeth * teeth * (rest.inward_x * rest.inward_x + rest.inward_y * rest.inward_y)
 }
 
 // Twice how far `other` lies toward the hub, times the grains in a tooth.
@@ -107,9 +105,7 @@ fn squared_span(rest: Station, other: Station) -> Int {
 // When the two distances are multiplied out, the square of the wheel's radius cancels.
 proof fn cuts_when_deep(rest: Station, other: Station, side: Side, teeth: Teeth) {
   claim cuts_into(rest, other, side, teeth)
-      == (teeth * depth(rest, other, side) > squared_span(rest, other)) by {
-    cases side
-  }
+    == (teeth * depth(rest, other, side) > squared_span(rest, other))
 }
 
 // The most teeth that a wheel at `rest` can have before it cuts into `other`.

@@ -90,22 +90,13 @@ proof fn spaces_by_common_factor(gearing: Gearing, factor: Int) {
 
   (ring, wheel, laps, petals) = (gearing.ring, gearing.wheel, gearing.laps(), gearing.petals())
 
-  // The laps divide the wheel's teeth, or else the remainder would be fewer laps that came out
-  // even.
+  // The laps divide the wheel's teeth, or the remainder would be fewer laps that came out even.
   (spacing, rest) = (wheel / laps, wheel % laps)
-  prove rest * ring == (ring - spacing * petals) * wheel
-  is_multiple(rest * ring, ring - spacing * petals, wheel)
   prove comes_out_even(gearing, rest)
   prove rest == 0
-  prove ring == spacing * petals
 
   // So the spacing is a common factor. A greater one would also bring the pen home in fewer laps.
   is_multiple(ring, petals, spacing)
-  is_multiple(wheel, laps, spacing)
-  prove factor % spacing == 0
-  prove spacing <= factor
-  prove (wheel / factor) * ring == (ring / factor) * wheel
-  is_multiple((wheel / factor) * ring, ring / factor, wheel)
   prove comes_out_even(gearing, wheel / factor)
   prove laps <= wheel / factor
   prove spacing == factor

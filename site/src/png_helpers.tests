@@ -48,7 +48,13 @@ fn unfiltered(rows: [u8], size: Size) -> List<u8> {
 fn paeth(left: Int, up: Int, corner: Int) -> Int {
   (from_left, from_up) = ((up - corner).abs(), (left - corner).abs())
   from_corner = (left + up - 2 * corner).abs()
-  if from_left <= min(from_up, from_corner) { left } else if from_up <= from_corner { up } else { corner }
+  if from_left <= min(from_up, from_corner) {
+    left
+  } else if from_up <= from_corner {
+    up
+  } else {
+    corner
+  }
 }
 
 // The rest is DEFLATE, from RFC 1951.

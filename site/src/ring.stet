@@ -175,11 +175,11 @@ pub proof fn touches_without_cutting(
 
   fit.clears_by_its_radius(ring.stations, side, wheel, ring.station(rest), ring.station(other))
   (x, y) = ring.station(rest).hub(side, wheel)
-  prove x.abs() <= 2_000_000 and y.abs() <= 2_000_000 by { cases side }
   converts_distance(x, y, ring.station(rest).x, ring.station(rest).y, wheel)
   converts_distance(x, y, ring.station(other).x, ring.station(other).y, wheel)
 }
 
+// This carries a bound on a squared distance in grains over to the floats that are drawn.
 proof fn converts_distance(
   hub_x: Offset,
   hub_y: Offset,
@@ -192,17 +192,7 @@ proof fn converts_distance(
   claim if squared >= wheel * 1999 * wheel * 1999 { distance >= 2.0 * F64(wheel) - 0.1 }
   claim if squared <= wheel * 2001 * wheel * 2001 { distance <= 2.0 * F64(wheel) + 0.1 }
 
-  measures_alike(hub_x, hub_y, x, y)
-  prove 0 <= squared <= 1 << 46
   takes_the_root(distance, squared, wheel)
-}
-
-proof fn measures_alike(hub_x: Offset, hub_y: Offset, x: Coordinate, y: Coordinate) {
-  spec distance = in_units(hub_x, hub_y).distance_to(in_units(x, y))
-  claim 0.0 <= distance <= 5000.0
-  claim (
-    distance * distance * 1e6 - F64((x - hub_x) * (x - hub_x) + (y - hub_y) * (y - hub_y))
-  ).abs() <= 10.0
 }
 
 proof fn takes_the_root(distance: F64, squared: Int, wheel: WheelTeeth) {
