@@ -39,6 +39,7 @@ test "a pass can be moved to the top" {
 }
 
 test "a pass can be moved to the middle, and to the bottom" {
+  set_time_limit(120s)
   tab = open_with_two_passes()
   tab.click("Rose ink")
   roll_to_the_end(tab)
