@@ -52,6 +52,12 @@ test "a reload in mid-pass keeps the whole pass, and one after Undo doesn't" {
   expect inked(tab) == if is_undone { [] } else { [gold_pass] }
 }
 
+// A test can't kill the browser, so this asks for the one area that outlasts that.
+test "the sheet is kept where a crash can't take it" {
+  tab = open_with_two_passes()
+  expect saved.read(tab.stored(:unsent, "sheet") else "")?.passes.size == 2
+}
+
 test "two tabs work on one sheet, and neither can undo the other's work" {
   first = open_with_two_passes()
   second = open_tab("/")
