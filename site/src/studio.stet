@@ -14,10 +14,12 @@ import ./vector { Vector }
 
 var example = example.sheet()
 
+// It's the one area that outlasts a crash.
 live store = storage.slot(
   "sheet",
   SavedSheet.of(@example),
   from_text: saved.read,
+  area: :unsent,
   on.outside_change: take_other_tabs_sheet(),
 )
 
@@ -34,16 +36,28 @@ pub live can_redo = @history.can_redo()
 
 pub live is_example = @sheet.passes == @example.passes
 
-fn stored_sheet() -> Sheet { @store.found?.restored() else @example }
+// Earlier versions saved the sheet in another area. That one serves until there's a newer one.
+fn earlier_text() -> Text? {
+  if @store.found is none and not @store.is_unreadable {
+    Storage.get(:local, "sheet")
+  } else {
+    none
+  }
+}
+
+fn last_saved() -> SavedSheet? {
+  if earlier_text() is some(text) { saved.read(text) } else { @store.found }
+}
+
+fn stored_sheet() -> Sheet { last_saved()?.restored() else @example }
 
 task greet {
-  if @store.is_unreadable {
+  if last_saved() is not none { return }
+  if @store.is_unreadable or earlier_text() is not none {
     toasts.show("Your last sheet couldn't be read, so here is the example.", kind: :warning)
   }
 
-  if @store.found is none and not motion.is_unwanted() {
-    rolling.start(@sheet.passes.last() else return)
-  }
+  if not motion.is_unwanted() { rolling.start(@sheet.passes.last() else return) }
 }
 
 fn take_other_tabs_sheet() {

@@ -58,6 +58,27 @@ test "the sheet is kept where a crash can't take it" {
   expect saved.read(tab.stored(:unsent, "sheet") else "")?.passes.size == 2
 }
 
+const first_sheet: [u8] = embed "golden/first_sheet.json"
+
+test "a sheet that an earlier version saved is shown, until there's a newer one" {
+  tab = open_blank_tab()
+  tab.store(:local, "sheet", first_sheet.utf8_lossy())
+  tab.visit("/")
+  expect ring_teeth(tab) == "48 teeth" and tab.count(css(".pass path")) == 17
+  tab.click("Circle")
+  tab.reload()
+  expect ring_teeth(tab) == "156 teeth" and tab.count(css(".pass path")) == 17
+}
+
+test "a damaged save from an earlier version is reported, and left where it is" {
+  tab = open_blank_tab()
+  tab.store(:local, "sheet", `{"paper":"cream"}`)
+  tab.visit("/")
+  expect tab.is_visible("Your last sheet couldn't be read, so here is the example.")
+  tab.click("Star")
+  expect tab.stored(:local, "sheet") == `{"paper":"cream"}`
+}
+
 test "two tabs work on one sheet, and neither can undo the other's work" {
   first = open_with_two_passes()
   second = open_tab("/")
@@ -73,12 +94,12 @@ test "two tabs work on one sheet, and neither can undo the other's work" {
 
 test "a damaged save gives way to the example, and is set aside" {
   tab = open_on_circle()
-  tab.store(:local, "sheet", `{"paper":"cream"}`)
+  tab.store(:unsent, "sheet", `{"paper":"cream"}`)
   tab.reload()
   expect tab.is_visible("Your last sheet couldn't be read, so here is the example.")
   expect tab.count(css(".pass")) == 4
   tab.click("Star")
-  expect tab.stored(:local, "sheet.unread") == `{"paper":"cream"}`
+  expect tab.stored(:unsent, "sheet.unread") == `{"paper":"cream"}`
 }
 
 test "drawing goes on when the browser's storage is full, with a warning that it isn't saved" {
