@@ -90,6 +90,22 @@ test "a loop that's drawn three times over makes one ring" {
   expect cut(closed(stroke), usual_smoothing).teeth == 120
 }
 
+// The hand runs a little past its start, which leaves a sliver beside the two halves.
+test "a figure of eight that overshoots keeps one of its halves" {
+  (from, extra) = each((0.1, 0.15), (0.4, 0.08))
+  stroke = List.filled_by(200, index => {
+    share = F64(index) / 199.0
+    angle = tau * (from + (1.0 + extra) * share)
+    Vector {
+      x: 350.0 * angle.sin() + 14.0 * (31.0 * share).sin(),
+      y: 200.0 * (2.0 * angle).sin() + 12.0 * share,
+    }
+  })
+
+  // Each half has an area of 4/3 of 350 by 200.
+  expect outline.area(closed(stroke)).abs().is_near(93_333.0, 9000.0)
+}
+
 test "a long, wild scribble makes a sound ring or is refused" {
   var rng = random.new(each(1, 2, 3))
   stroke = List.filled_by(300, _ => Vector { x: rng.float() - 0.5, y: rng.float() - 0.5 } * 1000.0)
