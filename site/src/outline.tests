@@ -1,3 +1,4 @@
+import math { pi }
 import ./helpers { ellipse, polygon }
 
 const oblong = polygon([(0, 0), (30, 0), (30, 10), (0, 10)])
@@ -27,6 +28,21 @@ test "the tails of a stroke that overshoots are trimmed" {
 test "a figure of eight keeps its larger half" {
   eight = polygon([(-10, -10), (30, 30), (30, -30), (-10, 10)])
   expect area(untangled(eight)).abs().is_near(900.0, 1e-6)
+}
+
+type Height = Int where 10 <= it <= 100
+
+// The stroke waves out and back, through lobes that are each 100 wide and turn opposite ways.
+test "a chain of loops keeps the largest, wherever it's begun" (heights: [Height; 4], begun: u8) {
+  out = List.filled_by(80, step => {
+    x = 5.0 * F64(step) + 2.5
+    Vector { x, y: F64(heights[step / 20]) * (pi * x / 100.0).sin() }
+  })
+
+  chain = out + out.reversed().map(point => Vector { x: point.x, y: -point.y })
+  start = Int(begun) % chain.size
+  largest = 400.0 / pi * F64(heights.max() else 0)
+  expect area(untangled(chain[start..] + chain[..start])).abs().is_near(largest, largest / 50.0)
 }
 
 test "no scribble is left tangled" (corners: List<(i8, i8)>) {
