@@ -90,12 +90,19 @@ fn split_at_crossing(points: [Vector]) -> (List<Vector>, List<Vector>)? {
 
 pub fn crosses_itself(points: [Vector]) -> Bool { split_at_crossing(points) is not none }
 
-// Wherever the outline crosses itself, this keeps the larger loop. That trims the tails of a stroke
-// that overshot its start, and any curls on the way.
+// The largest of the loops that the outline falls into, when it's split at its crossings. That
+// trims the tails of a stroke that overshot its start, and any curls on the way.
 pub fn untangled(points: [Vector]) -> List<Vector> {
-  var kept: List<Vector> = points
-  loop {
-    (one, other) = split_at_crossing(kept) else return kept
-    kept = if area(one).abs() > area(other).abs() { one } else { other }
+  var pieces: List<List<Vector>> = [points], loops = List<List<Vector>>()
+
+  // A tangled piece can't be judged by its area, since loops that turn opposite ways cancel out.
+  while pieces.pop() is some(piece) {
+    if split_at_crossing(piece) is some((one, other)) {
+      pieces.append([one, other])
+    } else {
+      loops.push(piece)
+    }
   }
+
+  loops.max_by(it => area(it).abs()) else panic("every piece ends as a loop")
 }
