@@ -66,6 +66,19 @@ test "a square's corners are rounded as far as was asked, and its sides stay put
   expect Bounds.of(ring.points()).reach().is_near(300.0, 15.0)
 }
 
+// The outline of a letter C, which follows part of a circle about the middle of the paper.
+fn letter_c(radius: F64, half_width: F64, turns: F64) -> List<Vector> {
+  arc = List.filled_by(100, index => Vector.at_angle(tau * turns * F64(index) / 99.0))
+  arc.map(direction => direction * (radius + half_width))
+    + arc.reversed().map(direction => direction * (radius - half_width))
+}
+
+// Its ends are too sharp, so they wear back, and it has to thicken to keep its area.
+test "a letter C stays where it was drawn" {
+  ring = cut(closed(letter_c(300.0, 40.0, 0.95)), usual_smoothing)
+  expect Bounds.of(ring.points()).reach().is_near(340.0, 45.0)
+}
+
 test "a stroke that can't be a ring is refused" {
   expect closed([]) fails Flaw.too_small
   expect closed(polygon([(5, 5)])) fails Flaw.too_small
