@@ -79,6 +79,23 @@ test "a letter C stays where it was drawn" {
   expect Bounds.of(ring.points()).reach().is_near(340.0, 45.0)
 }
 
+type Radius = Int where 200 <= it <= 380
+type HalfWidth = Int where 15 <= it <= 80
+type Percent = Int where 30 <= it <= 95
+
+// However far its ends wear back, the middle of the band is left.
+test "any curved band makes a ring round the place where it was drawn" (
+  radius: Radius,
+  half_width: HalfWidth,
+  percent: Percent,
+  smoothing: Smoothing,
+) {
+  set_time_limit(120s)
+  turns = F64(percent) / 100.0
+  ring = cut(closed(letter_c(F64(radius), F64(half_width), turns)), smoothing)
+  expect encloses(ring.points(), Vector.at_angle(tau * turns / 2.0) * F64(radius))
+}
+
 test "a stroke that can't be a ring is refused" {
   expect closed([]) fails Flaw.too_small
   expect closed(polygon([(5, 5)])) fails Flaw.too_small
