@@ -22,7 +22,7 @@ pub fn smoothed(points: [Vector], radius: F64) -> List<Vector> {
 }
 
 fn worn_down(points: [Vector], radius: F64) -> List<Vector> {
-  area = outline.area(points).abs()
+  area = outline.area(points)
   spacing = radius / 4.0
   var worn = outline.spaced(points, spacing)
   for _ in 0..most_rounds {
@@ -46,8 +46,14 @@ fn has_bend_within(points: [Vector], radius: F64) -> Bool {
   false
 }
 
+// Swells the outline evenly all round. Scaling it would carry a curved shape away from where it was
+// drawn. The area has the same sign as the outline's own.
 fn with_area(points: [Vector], area: F64) -> List<Vector> {
-  outline.scaled(points, (area / outline.area(points).abs()).sqrt())
+  swelling = (area - outline.area(points)) / outline.perimeter(points)
+  List.filled_by(points.size, index => {
+    along = outline.at(points, index + 1) - outline.at(points, index - 1)
+    points[index] - along.turned_right().with_length(swelling)
+  })
 }
 
 fn between_neighbors(points: [Vector], index: Int) -> Vector {
