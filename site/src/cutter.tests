@@ -136,6 +136,14 @@ test "a figure of eight that overshoots keeps one of its halves" {
   expect outline.area(closed(stroke)).abs().is_near(93_333.0, 9000.0)
 }
 
+// The ends of its two arms lie on one line.
+test "a square U that's drawn at a slant keeps its notch" {
+  across = Vector { x: 71.0, y: 20.0 }
+  stroke = polygon([(-3, -3), (-1, -3), (-1, 0), (1, 0), (1, -3), (3, -3), (3, 3), (-3, 3)])
+    .map(corner => across * corner.x + across.turned_right() * corner.y)
+  expect outline.area(closed(stroke)).is_near(outline.area(stroke), 1000.0)
+}
+
 test "a long, wild scribble makes a sound ring or is refused" {
   var rng = random.new(each(1, 2, 3))
   stroke = List.filled_by(300, _ => Vector { x: rng.float() - 0.5, y: rng.float() - 0.5 } * 1000.0)
