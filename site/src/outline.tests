@@ -45,6 +45,11 @@ test "a chain of loops keeps the largest, wherever it's begun" (heights: [Height
   expect area(untangled(chain[start..] + chain[..start])).abs().is_near(largest, largest / 50.0)
 }
 
+test "a triangle never crosses itself, however finely it's divided" (corners: [(i8, i8); 3]) {
+  triangle = polygon(corners.map(((x, y)) => (Int(x), Int(y))))
+  if area(triangle) != 0.0 { expect not crosses_itself(divided(triangle, 200)) }
+}
+
 test "no scribble is left tangled" (corners: List<(i8, i8)>) {
   scribble = polygon(corners.map(((x, y)) => (Int(x), Int(y))))
   expect not crosses_itself(untangled(scribble))
