@@ -57,8 +57,14 @@ pub fn curvature(points: [Vector], index: Int) -> F64 {
   2.0 * turn.abs() / (before.length() + after.length())
 }
 
+fn overlaps(a: F64, b: F64, c: F64, d: F64) -> Bool {
+  min(a, b) <= max(c, d) and min(c, d) <= max(a, b)
+}
+
 // Where the segment from a to b crosses the one from c to d.
 fn crossing(a: Vector, b: Vector, c: Vector, d: Vector) -> Vector? {
+  // For two pieces of one straight line, the divisions below would be of rounding errors alone.
+  if not overlaps(a.x, b.x, c.x, d.x) or not overlaps(a.y, b.y, c.y, d.y) { return none }
   slant = (b - a).cross(d - c)
   if slant == 0.0 { return none }
   along_first = (c - a).cross(d - c) / slant
