@@ -48,6 +48,13 @@ test "a sheet that the page couldn't have made isn't read" {
   expect read(json.encode(saved)) is none
 }
 
+// On this one, a wheel of 32 teeth is counted for one lap of 96 teeth, and goes round twice.
+test "a saved ring that goes round twice isn't read" {
+  var saved = SavedSheet.of(Sheet(Loop.cut(Shape.circle.sketch(), 28)))
+  saved.rings[0] = round_rim(48) + round_rim(48)
+  expect read(json.encode(saved)) is none
+}
+
 const first_sheet: [u8] = embed "golden/first_sheet.json"
 
 // The page's first version saved this sheet, and gave these figures for it.
