@@ -31,6 +31,7 @@ pub type Ring {
   claim 48 <= @teeth <= 360 and @teeth % 12 == 0
   claim @stations.size == @teeth * steps_per_tooth
   claim every index in 0..@stations.size { is_on_the_rim(@stations, index) }
+  claim not outline.crosses_itself(rim(@stations))
   claim every teeth: Teeth {
     fit.rolls_freely(@stations, :inside, teeth) == (teeth <= @inside.teeth)
   }
@@ -77,6 +78,10 @@ pub fn Ring.through(points: [Vector]) -> Ring? {
 fn grains(units: F64) -> Int { (units * F64(grains_per_unit)).round().to_int_clamped() }
 
 fn in_units(x: Int, y: Int) -> Vector { Vector { x: F64(x), y: F64(y) } / F64(grains_per_unit) }
+
+fn rim(stations: [Station]) -> List<Vector> {
+  stations.map(station => in_units(station.x, station.y))
+}
 
 data Place { x: Coordinate, y: Coordinate }
 
@@ -158,7 +163,7 @@ pub fn Ring.facing(self, index: Int, side: Side) -> Vector {
   (@hub(index, side, 1) - @point(index)) / radius_per_tooth
 }
 
-pub fn Ring.points(self) -> List<Vector> { List.filled_by(@stations.size, index => @point(index)) }
+pub fn Ring.points(self) -> List<Vector> { rim(@stations) }
 
 // This is what fitting means on the paper, where a wheel's radius is 2 for each tooth. The wheel
 // touches the point that it rests on, and no point of the ring is within it.
