@@ -39,14 +39,11 @@ pub fn closed(stroke: [Vector]) -> List<Vector> {
 }
 
 pub fn cut(sketch: [Vector], smoothing: Smoothing) -> Ring {
-  claim before Ring.through(points) { not outline.crosses_itself(points) }
-
   if outline.area(sketch).abs() < least_area / 2.0 { fail Flaw.too_thin }
   rim = outline.clockwise(smoothed(sketch, F64(smoothing) * radius_per_tooth))
   teeth = teeth_for(rim)
   sized = outline.scaled(rim, F64(teeth) * tooth_pitch / outline.perimeter(rim))
   points = from_the_top(outline.divided(on_the_paper(sized), teeth * steps_per_tooth))
-  if outline.crosses_itself(points) { fail Flaw.tangled }
   Ring.through(points) else fail Flaw.tangled
 }
 

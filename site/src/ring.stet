@@ -52,8 +52,8 @@ spec fn is_on_the_rim(stations: [Station], index: Int) -> Bool {
     and station.is_square_to(after.x - before.x, after.y - before.y)
 }
 
-// Returns none unless the points are a step apart, run clockwise, never double back and make a
-// multiple of 12 teeth.
+// Returns none unless the points are a step apart, run clockwise, never double back or cross, and
+// make a multiple of 12 teeth.
 pub fn Ring.through(points: [Vector]) -> Ring? {
   teeth = try RingTeeth.of(points.size / steps_per_tooth)
   if points.size % (teeth_multiple * steps_per_tooth) != 0 { return none }
@@ -67,6 +67,7 @@ pub fn Ring.through(points: [Vector]) -> Ring? {
   }
 
   stations = try stations_at(places)
+  if outline.crosses_itself(rim(stations)) { return none }
   Ring {
     teeth,
     inside: fit.room(stations, :inside),
