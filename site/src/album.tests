@@ -92,7 +92,7 @@ test "a sheet that there was no room for can be kept once there is" {
   expect after_reload(tab) == ["2 passes"]
 }
 
-test "a sheet that there's no room to put back is offered again" {
+test "a sheet that there's no room to put back is offered until there is" {
   set_time_limit(120s)
   tab = open_with_two_passes()
   keep_sheet(tab)
@@ -104,6 +104,9 @@ test "a sheet that there's no room to put back is offered again" {
   expect becomes_true(5s, () => tab.is_visible("This browser has no room to put it back."))
   expect tab.count(css(".album li")) == 0
 
+  // It takes a while to make room, and until then the offer has the only copy of the sheet.
+  tab.click("Close")
+  wait(1m)
   tab.set_storage_full(false)
   tab.click("Try again")
   wait(1s)
