@@ -66,10 +66,12 @@ pub action remove(id: Text) {
   @records.remove(id)
   var wants_it_back = await toasts.show_with_button("Taken out of the album", "Put it back")
   while wants_it_back and not await store(id, kept) {
+    // This is the sheet's only copy, so the offer stays until it's taken or dismissed.
     wants_it_back = await toasts.show_with_button(
       "This browser has no room to put it back.",
       "Try again",
       kind: :error,
+      duration: 0s,
     )
   }
 }
