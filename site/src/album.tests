@@ -21,6 +21,15 @@ test "an empty album says how to fill it" {
   )
 }
 
+test "an album whose only sheet can't be read isn't called empty" {
+  tab = open_on_circle()
+  tab.store_file("album/damaged", `{"at":`.bytes)
+  tab.reload()
+  tab.click("Album")
+  expect becomes_true(5s, () => tab.is_visible("1 kept sheet couldn't be read."))
+  expect tab.count(css(".album .empty")) == 0
+}
+
 test "kept sheets outlast a reload, and opening one can be undone" {
   tab = open_with_two_passes()
   keep_sheet(tab)
