@@ -1,4 +1,5 @@
 import test_tabs { BrowserTab, becomes_true, css, open_tab, wait }
+import ./example
 import ./page_helpers { blue_pass, gold_pass, inked, open_on_circle, open_with_two_passes }
 
 with test_tabs
@@ -28,6 +29,21 @@ test "an album whose only sheet can't be read isn't called empty" {
   tab.click("Album")
   expect becomes_true(5s, () => tab.is_visible("1 kept sheet couldn't be read."))
   expect tab.count(css(".album .empty")) == 0
+}
+
+test "every stored sheet is either listed or reported" {
+  set_time_limit(120s)
+  (sound, damaged) = (each(0, 2), each(0, 2))
+  text = json.encode(Kept { at: Clock.now(), sheet: SavedSheet.of(example.sheet()), thumbnail: [] })
+  tab = open_on_circle()
+  for number in 0..sound { tab.store_file("album/sound-{number}", text.bytes) }
+  for number in 0..damaged {
+    tab.store_file("album/cut-{number}", text.bytes[..100 * number])
+  }
+
+  expect after_reload(tab).size == sound
+  expect tab.is_visible("2 kept sheets couldn't be read.") == (damaged == 2)
+  expect tab.count(css(".album .empty")) == if sound + damaged == 0 { 1 } else { 0 }
 }
 
 test "kept sheets outlast a reload, and opening one can be undone" {
@@ -61,7 +77,7 @@ test "a sheet that's taken out can be put back" {
 fn after_reload(tab: BrowserTab) -> List<Text> {
   tab.reload()
   tab.click("Album")
-  expect becomes_true(5s, () => tab.count(css(".album li, .album .empty")) > 0)
+  expect becomes_true(5s, () => tab.count(css(".album li, .album .empty, .album .trouble")) > 0)
   tab.texts(css(".album li small"))
 }
 
