@@ -21,6 +21,15 @@ pub live is_loading = @records.is_loading
 pub live newest_first =
   @records.all.map((id, kept) => (kept.at, id)).sorted().reversed().map(entry => entry.1)
 
+// Why some kept sheets may not be listed.
+pub live trouble: Text? = if @records.is_unavailable {
+  "This browser wouldn't open the album. Try reloading the page."
+} else if not @records.unreadable.is_empty() {
+  "{@records.unreadable.size.with_noun("kept sheet", "kept sheets")} couldn't be read."
+} else {
+  none
+}
+
 pub fn get(id: Str) -> Kept? { @records.all.get(id) }
 
 // A record is listed before it's stored, and storing it can fail.

@@ -11,10 +11,11 @@ pub view AlbumDialog(on.close) {
         <Icon name={icons.x}/>
       </button>
     </header>
-    if album.newest_first.is_empty() and not album.is_loading {
-      <p class="empty">"Nothing here yet. Press Save, and then Keep in album."</p>
-    } else {
+    if album.trouble is some(trouble) { <p class="trouble" role="alert">{trouble}</p> }
+    if not album.newest_first.is_empty() {
       <p class="hint">"Opening a sheet replaces the one on the table, which Undo brings back."</p>
+    } else if not album.is_loading and album.trouble is none {
+      <p class="empty">"Nothing here yet. Press Save, and then Keep in album."</p>
     }
     <ul tabindex="-1">
       for index, id in album.newest_first key id {
