@@ -1,4 +1,4 @@
-import test_tabs { becomes_true, css }
+import test_tabs { becomes_true, css, open_tab, wait }
 import ./page_helpers { open_on_circle, open_with_two_passes }
 
 with test_tabs
@@ -31,6 +31,15 @@ test "a hidden pass isn't saved, and one that's still being drawn is saved whole
   tab.click("Save")
   tab.click("Download SVG")
   expect tab.downloads()[0].text().lines().count(line => line.starts_with("<path")) == 8
+}
+
+test "another tab's Clear doesn't blank the lace that's being saved" {
+  tab = open_with_two_passes()
+  tab.click("Save")
+  open_tab("/").click("Clear")
+  wait(100ms)
+  tab.click("Download SVG")
+  expect tab.downloads()[0].text().lines().count(line => line.starts_with("<path")) == 13
 }
 
 // The inner pass alone reaches 312.2 - 60 + 88% of 60, and the frame is 14% wider.
