@@ -42,6 +42,17 @@ test "another tab's Clear doesn't blank the lace that's being saved" {
   expect tab.downloads()[0].text().lines().count(line => line.starts_with("<path")) == 13
 }
 
+test "Save shows and gives the lace that it was pressed on, whatever another tab does" {
+  tab = open_with_two_passes()
+  tab.click("Save")
+  tab.click("Download SVG")
+  open_tab("/").click(each("Hide pass 1", "Delete pass 2", "Cream"))
+  wait(100ms)
+  tab.click("Download SVG")
+  [before, after] = tab.downloads() else panic("two downloads")
+  expect tab.count(css(".picture path")) == 13 and after == before
+}
+
 // The inner pass alone reaches 312.2 - 60 + 88% of 60, and the frame is 14% wider.
 test "the close look and the SVG frame just the visible ink, in the paper's own pens" {
   tab = open_with_two_passes()
