@@ -5,10 +5,10 @@ import widgets/dialog
 import ./album
 import ./downloads { download_png, download_svg }
 import ./lace { Picture }
-import ./studio
+import ./sheet { Sheet }
 
-pub view SaveDialog(on.close) {
-  live is_kept = album.has(studio.sheet)
+pub view SaveDialog(sheet: Sheet, on.close) {
+  live is_kept = album.has(sheet)
 
   <dialog.Dialog class="saving" aria-labelledby="save-title" on.close={on.close()}>
     <header>
@@ -18,20 +18,20 @@ pub view SaveDialog(on.close) {
       </button>
     </header>
     <Zoomable class="print" label="Your lace" wheel_zooms={true}>
-      <Picture sheet={studio.sheet}/>
+      <Picture sheet={sheet}/>
     </Zoomable>
     <footer>
-      <button disabled={@is_kept} on.click={await album.keep(studio.sheet)}>
+      <button disabled={@is_kept} on.click={await album.keep(sheet)}>
         if @is_kept {
           <Icon name={icons.check}/>"Kept"
         } else {
           <Icon name={icons.images}/>"Keep in album"
         }
       </button>
-      <button on.click={download_svg(studio.sheet)}>
+      <button on.click={download_svg(sheet)}>
         <Icon name={icons.spline}/>"Download SVG"
       </button>
-      <button class="primary" on.click={await download_png(studio.sheet)}>
+      <button class="primary" on.click={await download_png(sheet)}>
         <Icon name={icons.download}/>"Download PNG"
       </button>
     </footer>

@@ -2,10 +2,12 @@
 import icons { Icon }
 import ./album_dialog { AlbumDialog }
 import ./save_dialog { SaveDialog }
+import ./sheet { Sheet }
 import ./studio
 
 pub view Toolbar() {
-  var is_saving = false
+  // It's a copy, so that another tab can't change the lace while it's being saved.
+  var saving: Sheet? = none
   var shows_album = false
 
   <div class="toolbar">
@@ -31,10 +33,10 @@ pub view Toolbar() {
       <Icon name={icons.eraser}/>"Clear"
     </button>
     <button class="ghost" on.click={@shows_album = true}><Icon name={icons.images}/>"Album"</button>
-    <button disabled={studio.sheet.visible().is_empty()} on.click={@is_saving = true}>
+    <button disabled={studio.sheet.visible().is_empty()} on.click={@saving = studio.sheet}>
       <Icon name={icons.download}/>"Save"
     </button>
   </div>
   if @shows_album { <AlbumDialog on.close={@shows_album = false}/> }
-  if @is_saving { <SaveDialog on.close={@is_saving = false}/> }
+  if @saving is some(sheet) { <SaveDialog sheet={sheet} on.close={@saving = none}/> }
 }
