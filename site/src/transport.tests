@@ -125,7 +125,9 @@ test "a full sheet says so" {
     roll_to_the_end(tab)
   }
 
-  expect tab.is_enabled("Replay")
+  expect tab.is_enabled("Replay") and laps(tab) == "Home after 1 lap"
+  tab.click("Rose ink")
+  expect tab.is_disabled("Roll") and laps(tab) == "A sheet holds 16 passes"
   tab.type("Pen hole", "80")
   tab.press("r")
   expect tab.count(css(".pass")) == 16
