@@ -22,6 +22,11 @@ fn status(run: Run) -> Text {
   if @can_roll { "{laps} to come home" } else { "A sheet holds {most_passes} passes" }
 }
 
+// If there's a wheel and Roll is off, the page says why.
+tested claim if bench.on_show is some(wheel) and not rolling.is_rolling and not @can_roll {
+  status(wheel.run) == "A sheet holds 16 passes"
+}
+
 pub view Transport() {
   <div class="transport">
     <button
