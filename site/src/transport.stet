@@ -18,8 +18,8 @@ pub fn go() {
 fn status(run: Run) -> Text {
   laps = run.gearing.laps().with_noun("lap", "laps")
   if rolling.is_rolling { return "Lap {run.whole_laps() + 1} of {run.gearing.laps()}" }
-  if run.is_over() { return "Home after {laps}" }
-  if @can_roll { "{laps} to come home" } else { "A sheet holds {most_passes} passes" }
+  if not @can_roll { return "A sheet holds {most_passes} passes" }
+  if run.is_over() { "Home after {laps}" } else { "{laps} to come home" }
 }
 
 // If there's a wheel and Roll is off, the page says why.

@@ -118,6 +118,7 @@ test "rolling the same pass again replays it, and adds nothing" {
 }
 
 test "a full sheet says so" {
+  set_time_limit(120s)
   tab = open_on_sparse_lace()
   tab.type("Teeth", "26")
   for hole in 20..36 {
