@@ -141,3 +141,13 @@ test "the dashed circle just fits the ring that's drawn, and every wheel on offe
   expect (nearest else 0.0).is_near(radius, 0.5)
   expect 2.0 * number(tab, "[aria-label=Teeth]", "max") == radius - 4.0
 }
+
+test "the keyboard shows the sliders' tips" {
+  tab = open_on_circle()
+  tab.press_in("Teeth", "tab")
+  wait(1s)
+  expect tab.is_visible("Past 100%, the pen reaches over the rim and draws loops")
+  tab.press("tab")
+  wait(1s)
+  expect tab.is_visible("Start some teeth along, to weave between an earlier pass")
+}
