@@ -16,6 +16,12 @@ test "the page fits a phone, a tablet and a laptop" {
   }
 }
 
+test "every tip is on a control that the keyboard can reach" {
+  tab = open_tab("/")
+  expect tab.count(css("[data-tip]")) > 0
+  expect tab.count(css("button[data-tip], input[data-tip]")) == tab.count(css("[data-tip]"))
+}
+
 test "nothing that's pressed at random breaks the page" {
   set_time_limit(120s)
   tab = open_on_circle()
