@@ -110,11 +110,12 @@ view Sliders(pattern: Pattern) {
     />
     <span class="reading">{@setup.wheel}</span>
   </label>
-  <label class="slider" data-tip="Past 100%, the pen reaches over the rim and draws loops">
+  <label class="slider">
     <span>"Pen hole"</span>
     <input
       type="range"
       aria-label="Pen hole"
+      data-tip="Past 100%, the pen reaches over the rim and draws loops"
       min="20"
       max="150"
       value={@setup.hole}
@@ -122,11 +123,12 @@ view Sliders(pattern: Pattern) {
     />
     <span class="reading">"{@setup.hole}%"</span>
   </label>
-  <label class="slider" data-tip="Start some teeth along, to weave between an earlier pass">
+  <label class="slider">
     <span>"Shift"</span>
     <input
       type="range"
       aria-label="Shift"
+      data-tip="Start some teeth along, to weave between an earlier pass"
       min="0"
       max={@spacing - 1}
       disabled={@spacing == 1}
