@@ -33,7 +33,7 @@ view Tile(id: Str, number: Int, on.open) {
     @thumbnail = Files.from_bytes("lace.png", "image/png", kept.thumbnail)
   }
 
-  <li>
+  <li data-id={id}>
     <button
       class="plain tile"
       aria-label="Open sheet {number}"

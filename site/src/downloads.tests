@@ -1,4 +1,6 @@
-import test_tabs { BrowserTab, becomes_true }
+import json
+import test_tabs { BrowserTab, becomes_true, css }
+import ./album { Kept }
 import ./page_helpers { open_on_circle, open_with_two_passes, roll_to_the_end }
 import ./png_helpers { Image }
 import ./vector { Vector }
@@ -156,4 +158,26 @@ test "the PNG's commonest colors are the paper's and the two inks'" {
   expect Color.read("#12172b").matches(commonest[0])
   expect Color { red: 90.0, green: 148.6, blue: 212.6 }.matches(commonest[1])
   expect Color { red: 207.6, green: 171.8, blue: 90.2 }.matches(commonest[2])
+}
+
+// Its lines are thinner than a pixel, so this only asks which pixels have ink.
+test "the album keeps a thumbnail with ink where the SVG has it, and nowhere else" {
+  set_time_limit(180s)
+  tab = open_with_two_passes()
+  tab.click("Hide pass 1")
+  tab.click("Save")
+  tab.click("Download SVG")
+  tab.click("Keep in album")
+  expect becomes_true(20s, () => tab.is_visible("Kept"))
+  tab.click("Close")
+  tab.click("Album")
+  id = tab.attribute(css(".album li"), "data-id") else panic("one tile")
+  record = tab.stored_file("album/{id}") else panic("it's stored")
+  image = png_helpers.decode(json.decode<Kept>(record.text()).thumbnail)
+  (paper, near_ink) = painted(tab.downloads()[0].text(), image.size)
+  inked = List
+    .filled_by(image.size * image.size, index => index)
+    .filter(index => not paper.matches(image.pixel(index)))
+  expect image.size == 320 and inked.all(index => near_ink.has(index))
+  expect 2 * inked.size > near_ink.size
 }
