@@ -59,6 +59,15 @@ pub fn Station.hub(self, side: Side, teeth: Teeth) -> (Int, Int) {
   (@x + side.sign() * teeth * @inward_x, @y + side.sign() * teeth * @inward_y)
 }
 
+// An inside wheel lies the way that the inward vector points, and an outside wheel the other way.
+pub proof fn is_on_its_own_side(station: Station, side: Side, teeth: Teeth) {
+  spec hub = station.hub(side, teeth)
+  spec inward = (hub.0 - station.x) * station.inward_x + (hub.1 - station.y) * station.inward_y
+  claim if teeth > 0 {
+    if side == :inside { inward > 0 } else { inward < 0 }
+  }
+}
+
 pub spec fn squared_distance(from: (Int, Int), to: Station) -> Int {
   (to.x - from.0) * (to.x - from.0) + (to.y - from.1) * (to.y - from.1)
 }
