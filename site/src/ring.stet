@@ -133,6 +133,8 @@ pub fn Ring.wheels(self, side: Side) -> List<WheelTeeth> {
 
   var wheels = List<WheelTeeth>()
   for wheel in smallest_wheel..=largest_wheel {
+    invariant if wheel + clearance <= @room(side).teeth { wheels.size == wheel - smallest_wheel }
+
     if @takes(side, wheel) { wheels.push(wheel) }
   }
 
