@@ -30,8 +30,6 @@ pub fn density_of(ring: Ring, wheel: WheelTeeth) -> Density {
   density_at(Gearing { ring: ring.teeth, wheel }.petal_spacing())
 }
 
-// A wheel of about a fifth of the ring makes a wide border that still shows the ring's shape. One
-// that's home in a single lap never crosses its own line, so it's the last resort.
 pub fn suggestion(ring: Ring, side: Side, density: Density) -> WheelTeeth? {
   claim if result is some(wheel) {
     ring.takes(side, wheel) and density_of(ring, wheel) == density
@@ -41,8 +39,40 @@ pub fn suggestion(ring: Ring, side: Side, density: Density) -> WheelTeeth? {
     every wheel in ring.wheels(side) { density_of(ring, wheel) != density }
   }
 
-  suitable = ring.wheels(side).filter(wheel => density_of(ring, wheel) == density)
-  suitable.min_by(wheel => (ring.teeth % wheel == 0, (5 * wheel - ring.teeth).abs()))
+  if density == :sparse and unlike_medium(ring, side) is some(wheel) { return wheel }
+  best_of_kind(ring, side, density)
+}
+
+fn best_of_kind(ring: Ring, side: Side, density: Density) -> WheelTeeth? {
+  best_of(ring, ring.wheels(side).filter(wheel => density_of(ring, wheel) == density))
+}
+
+// A quarter as many petals as the ring has teeth can look much like a third as many.
+fn unlike_medium(ring: Ring, side: Side) -> WheelTeeth? {
+  medium = Gearing { ring: ring.teeth, wheel: try best_of_kind(ring, side, :medium) }
+  best_of(ring, ring.wheels(side).filter(wheel => {
+    gearing = Gearing { ring: ring.teeth, wheel }
+    gearing.laps() > 1 and 2 * gearing.petals() <= medium.petals()
+  }))
+}
+
+// A wheel of about a fifth of the ring makes a wide border that still shows the ring's shape. One
+// that's home in a single lap never crosses its own line, so it's the last resort.
+fn best_of(ring: Ring, wheels: [WheelTeeth]) -> WheelTeeth? {
+  wheels.min_by(wheel => (ring.teeth % wheel == 0, (5 * wheel - ring.teeth).abs()))
+}
+
+spec fn is_far_sparser(ring: Ring, wheel: WheelTeeth, than: WheelTeeth) -> Bool {
+  Gearing { ring: ring.teeth, wheel }.laps() > 1 and 2 * petals(ring, wheel) <= petals(ring, than)
+}
+
+// If any wheel that fits takes several laps, and has at most half of Medium's petals, Sparse does.
+pub proof fn sparse_is_unlike_medium(ring: Ring, side: Side, wheel: WheelTeeth) {
+  claim if suggestion(ring, side, :medium) is some(medium)
+      and ring.takes(side, wheel)
+      and is_far_sparser(ring, wheel, medium) {
+    suggestion(ring, side, :sparse) is some(sparse) and is_far_sparser(ring, sparse, medium)
+  }
 }
 
 // On one ring, whichever their sides, a denser suggestion always has more petals.

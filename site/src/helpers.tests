@@ -36,3 +36,18 @@ pub fn points_on(path: Str) -> List<Vector> {
     Vector { x: numbers[numbers.size - 2], y: numbers[numbers.size - 1] }
   })
 }
+
+// The sparse, medium and dense wheels for a side that takes up to `largest` teeth, worked out from
+// common factors alone.
+pub fn plain_suggestions(ring: Int, largest: Int) -> List<Int?> {
+  wheels = List
+    .filled_by(largest - 7, index => index + 8)
+    .sorted_by(wheel => (ring % wheel == 0, (5 * wheel - ring).abs()))
+  medium = wheels.first_where(wheel => ring.gcd(wheel) is 2..=3)
+  far_sparser = wheels.first_where(wheel => {
+    medium is some(other) and ring % wheel != 0 and ring.gcd(wheel) >= 2 * ring.gcd(other)
+  })
+
+  sparse = if far_sparser is none { wheels.first_where(wheel => ring.gcd(wheel) >= 4) } else { far_sparser }
+  [sparse, medium, wheels.first_where(wheel => ring.gcd(wheel) == 1)]
+}

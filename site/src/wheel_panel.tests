@@ -1,5 +1,5 @@
 import test_tabs { BrowserTab, css, open_tab, wait }
-import ./helpers { points_on, polygon }
+import ./helpers { plain_suggestions, points_on, polygon }
 import ./page_helpers { draw, open_on_circle, ring_teeth }
 import ./vector { Vector }
 
@@ -10,13 +10,21 @@ test "the suggestions give their teeth and laps, and the preview follows the one
   tab = open_tab("/")
   tab.click("Circle")
   expect tab.texts(css(".suggestion small"))
-    == ["32 teeth 8 laps", "33 teeth 11 laps", "31 teeth 31 laps"]
+    == ["30 teeth 5 laps", "33 teeth 11 laps", "31 teeth 31 laps"]
   (label, teeth, laps) =
-    each(("Sparse lace", "32", 8), ("Medium lace", "33", 11), ("Dense lace", "31", 31))
+    each(("Sparse lace", "30", 5), ("Medium lace", "33", 11), ("Dense lace", "31", 31))
   tab.click(label)
   expect tab.value("Teeth") == teeth
   expect tab.attribute(css(".suggestion[aria-pressed=true]"), "aria-label") == label
   expect tab.count(css(".preview path")) == laps
+}
+
+test "on the circle, Sparse has half of Medium's petals" {
+  tab = open_on_circle()
+  tab.click("Medium lace")
+  expect tab.texts(css("#gearing")) == ["33 teeth on 156 make 52 petals"]
+  tab.click("Sparse lace")
+  expect tab.texts(css("#gearing")) == ["30 teeth on 156 make 26 petals"]
 }
 
 test "a wheel that's too large for a new ring, or for its other side, is put away" {
@@ -48,15 +56,7 @@ test "each side is offered its own wheels, from 8 teeth up" {
     largest = tab.attribute("Teeth", "max")?.to_int() else panic("a number")
     expect tab.attribute("Teeth", "min") == "8"
     offered = tab.texts(css(".suggestion small")).map(text => text.cut(' ').0.to_int())
-    expect offered
-      == [(4, 64), (2, 3), (1, 1)]
-        .map(((closest, widest)) => {
-          List
-            .filled_by(largest - 7, index => index + 8)
-            .filter(wheel => closest <= ring.gcd(wheel) <= widest)
-            .min_by(wheel => (ring % wheel == 0, (5 * wheel - ring).abs()))
-        })
-        .list()
+    expect offered == plain_suggestions(ring, largest)
   }
 }
 
@@ -73,10 +73,10 @@ test "the shift stops short of the next petal, and starts over with a new wheel"
   tab = open_tab("/")
   tab.click("Circle")
   tab.click("Sparse lace")
-  expect tab.attribute("Shift", "max") == "3"
+  expect tab.attribute("Shift", "max") == "5"
   tab.type("Shift", "3")
   expect tab.value("Shift") == "3"
-  tab.type("Teeth", "30")
+  tab.type("Teeth", "32")
   expect tab.value("Shift") == "0"
   tab.click("Dense lace")
   expect tab.value("Shift") == "0" and tab.is_disabled("Shift")
