@@ -16,6 +16,12 @@ pub type Smoothing = Int where 14 <= it <= 60
 
 pub const usual_smoothing: Smoothing = 28
 
+// The slider's settings are the multiples of this.
+pub const smoothing_step = 2
+
+// A ring is faithful to a sketch that strays no further than this from its rim.
+const furthest_stray = 150.0
+
 pub table Flaw | advice: Str {
   too_small    | "That loop is too small for teeth. Draw a bigger one."
   too_thin     | "That loop is too thin for a ring. Give it more room inside."
@@ -38,13 +44,63 @@ pub fn closed(stroke: [Vector]) -> List<Vector> {
   sketch.map(point => Vector { x: point.x.round(), y: point.y.round() })
 }
 
-pub fn cut(sketch: [Vector], smoothing: Smoothing) -> Ring {
+pub fn cut(sketch: [Vector], smoothing: Smoothing) -> Ring { ring_on(rim_for(sketch, smoothing)) }
+
+// The ring that `cut` gives, if it gives one and that's faithful.
+fn faithful_ring(sketch: [Vector], smoothing: Smoothing) -> Ring? {
+  rim = rim_for(sketch, smoothing) catch _ { return none }
+  ring = ring_on(rim) catch _ { return none }
+  is_faithful = outline.passes_near(ring.points(), sketch, furthest_stray)
+    or outline.passes_near(left_in_place(rim), sketch, furthest_stray)
+  if is_faithful { ring } else { none }
+}
+
+// The faithful ring with the most smoothing, out of the present setting and the slider's lower
+// ones.
+pub fn cut_faithfully(sketch: [Vector], present: Smoothing) -> (Smoothing, Ring)? {
+  claim if result is some((smoothing, ring)) {
+    is_on_offer(smoothing, present) and faithful_ring(sketch, smoothing) == ring
+  }
+
+  claim every other: Smoothing {
+    if is_on_offer(other, present) and faithful_ring(sketch, other) is not none {
+      result is some((smoothing, _)) and smoothing >= other
+    }
+  }
+
+  // Less smoothing isn't always more faithful, so no setting can be skipped.
+  for smoothing in reverse 14..=present {
+    if smoothing != present and smoothing % smoothing_step != 0 { continue }
+    if faithful_ring(sketch, smoothing) is some(ring) { return (smoothing, ring) }
+  }
+
+  none
+}
+
+spec fn is_on_offer(smoothing: Smoothing, present: Smoothing) -> Bool {
+  smoothing == present or (smoothing < present and smoothing % 2 == 0)
+}
+
+fn rim_for(sketch: [Vector], smoothing: Smoothing) -> List<Vector> {
   if outline.area(sketch).abs() < least_area / 2.0 { fail Flaw.too_thin }
-  rim = outline.clockwise(smoothed(sketch, F64(smoothing) * radius_per_tooth))
+  outline.clockwise(smoothed(sketch, F64(smoothing) * radius_per_tooth))
+}
+
+fn ring_on(rim: [Vector]) -> Ring {
   teeth = teeth_for(rim)
-  sized = outline.scaled(rim, F64(teeth) * tooth_pitch / outline.perimeter(rim))
-  points = from_the_top(outline.divided(on_the_paper(sized), teeth * steps_per_tooth))
+  points = from_the_top(outline.divided(on_the_paper(sized(rim, teeth)), teeth * steps_per_tooth))
   Ring.through(points) else fail Flaw.tangled
+}
+
+fn sized(rim: [Vector], teeth: Size) -> List<Vector> {
+  outline.scaled(rim, F64(teeth) * tooth_pitch / outline.perimeter(rim))
+}
+
+// Where the ring would lie, if no loop had to be moved, or resized by more than half a dozen teeth.
+fn left_in_place(rim: [Vector]) -> List<Vector> {
+  teeth = teeth_for(rim)
+  is_resized = (outline.perimeter(rim) / tooth_pitch - F64(teeth)).abs() > F64(teeth_multiple) / 2.0
+  outline.divided(if is_resized { rim } else { sized(rim, teeth) }, teeth * steps_per_tooth)
 }
 
 // The count that changes the rim's size the least, unless it has to shrink to fit the paper.

@@ -1,7 +1,7 @@
 import math { tau }
 import random
 import ./fit { Side }
-import ./helpers { ellipse, polygon }
+import ./helpers { c_of_thickness, ellipse, polygon }
 import ./shapes { Shape }
 
 // The radius of the smallest circle through three neighboring points, among the bends that curl
@@ -94,6 +94,60 @@ test "any curved band makes a ring round the place where it was drawn" (
   turns = F64(percent) / 100.0
   ring = cut(closed(letter_c(F64(radius), F64(half_width), turns)), smoothing)
   expect encloses(ring.points(), Vector.at_angle(tau * turns / 2.0) * F64(radius))
+}
+
+// How far the sketch gets from the ring's points. This shares no code with the cutter's measure.
+fn stray(sketch: [Vector], ring: Ring) -> F64 {
+  points = ring.points()
+  sketch.map(from => points.map(to => from.distance_to(to)).min() else 0.0).max() else 0.0
+}
+
+fn setting_and_teeth(stroke: [Vector], present: Smoothing) -> (Int, Int)? {
+  (smoothing, ring) = try cut_faithfully(closed(stroke), present)
+  (Int(smoothing), Int(ring.teeth))
+}
+
+test "a thin C is cut at the highest setting that keeps its ends" {
+  sketch = closed(c_of_thickness(90.0))
+  expect stray(sketch, cut(sketch, 22)).is_near(173.0, 3.0)
+  expect stray(sketch, cut(sketch, 20)).is_near(106.0, 3.0)
+  expect setting_and_teeth(c_of_thickness(90.0), each(20, 22, 28)) == (20, 252)
+}
+
+test "a thick C keeps its setting, and a very thin one has no faithful ring" {
+  expect setting_and_teeth(c_of_thickness(160.0), 28) == (28, 252)
+  expect setting_and_teeth(c_of_thickness(30.0), 28) is none
+}
+
+test "resizing or moving a loop doesn't count against its ring" {
+  sketch = closed(each([
+    ellipse(1000.0, 1000.0),
+    ellipse(200.0, 200.0).map(point => point + Vector { x: 700.0 }),
+  ]))
+  ring = cut(sketch, 28)
+  expect stray(sketch, ring) > 250.0
+  expect cut_faithfully(sketch, 28) == (28, ring)
+  expect setting_and_teeth(ellipse(40.0, 40.0), 60) == (60, 48)
+}
+
+test "a thin C that has to be moved is judged where it was drawn" {
+  far_off = c_of_thickness(90.0).map(point => point - Vector { x: 500.0 })
+  expect setting_and_teeth(far_off, 28) == (20, 252)
+}
+
+type Thickness = Int where 30 <= it <= 200
+
+test "any C gets the ring that a plain search of the slider's settings finds" (
+  thickness: Thickness,
+  present: Smoothing,
+) {
+  set_time_limit(180s)
+  sketch = closed(c_of_thickness(F64(thickness)))
+  settings = List.filled_by(47, index => 60 - index).filter_map(it => Smoothing.of(it))
+  best = settings
+    .filter(it => it == present or (it < present and it % 2 == 0))
+    .first_where(it => stray(sketch, cut(sketch, it)) <= 150.0)
+  expect cut_faithfully(sketch, present) == best.map(it => (it, cut(sketch, it)))
 }
 
 test "a stroke that can't be a ring is refused" {

@@ -57,6 +57,29 @@ pub fn curvature(points: [Vector], index: Int) -> F64 {
   2.0 * turn.abs() / (before.length() + after.length())
 }
 
+// Whether the outline comes within `distance` of every one of the others.
+pub fn passes_near(points: [Vector], others: [Vector], distance: F64) -> Bool {
+  others.all(other => comes_within(points, other, distance))
+}
+
+fn comes_within(points: [Vector], other: Vector, distance: F64) -> Bool {
+  for index, from in points {
+    if nearest_between(from, at(points, index + 1), other).distance_to(other) <= distance {
+      return true
+    }
+  }
+
+  false
+}
+
+// The point of the segment from a to b that's nearest to another.
+fn nearest_between(a: Vector, b: Vector, other: Vector) -> Vector {
+  if a == b { return a }
+  (along, away) = (b - a, other - a)
+  share = (along.x * away.x + along.y * away.y) / (along.x * along.x + along.y * along.y)
+  a.toward(b, share.clamp(0.0, 1.0))
+}
+
 fn overlaps(a: F64, b: F64, c: F64, d: F64) -> Bool {
   min(a, b) <= max(c, d) and min(c, d) <= max(a, b)
 }

@@ -54,3 +54,10 @@ test "no scribble is left tangled" (corners: List<(i8, i8)>) {
   scribble = polygon(corners.map(((x, y)) => (Int(x), Int(y))))
   expect not crosses_itself(untangled(scribble))
 }
+
+test "an outline passes near a point by its sides as well as its corners, and no further" {
+  box = polygon([(0, 0), (100, 0), (100, 0), (100, 100), (0, 100)])
+  near = polygon([(50, -5), (-5, 50), (103, 104)])
+  expect passes_near(box, near, 5.0) and not passes_near(box, near, 4.9)
+  expect not passes_near(box, near + polygon([each((50, 50), (110, 0))]), 5.0)
+}
