@@ -39,7 +39,7 @@ tested claim if not @records.is_saved { not has(studio.sheet) }
 
 fn is_listed(sheet: Sheet) -> Bool {
   saved = SavedSheet.of(sheet)
-  @records.all.any((_, kept) => kept.sheet == saved)
+  @records.all.any((_, kept) => kept.sheet.is_same_as(saved))
 }
 
 pub fn keep(sheet: Sheet) {

@@ -1,4 +1,5 @@
 // The controls for the ring's shape.
+import ./cutter { smoothing_step }
 import ./paths
 import ./shapes { Shape }
 import ./studio
@@ -15,7 +16,7 @@ pub view LoopPanel() {
         <button
           aria-label={shape.label}
           data-tip={shape.label}
-          on.click={studio.lay_ring(shape.sketch())}
+          on.click={studio.borrow(shape.sketch())}
         >
           <svg viewBox="-400 -400 800 800" aria-hidden="true">
             <path d={paths.closed_curve(shape.sketch())}/>
@@ -30,7 +31,7 @@ pub view LoopPanel() {
         aria-label="Smoothing"
         min="14"
         max="60"
-        step="2"
+        step={smoothing_step}
         value={studio.sheet.shape.smoothing}
         on.input={studio.set_smoothing(value)}
       />

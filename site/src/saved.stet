@@ -18,6 +18,7 @@ pub data SavedSheet is Json {
   smoothing: Smoothing,
   rings: List<List<(Coordinate, Coordinate)>>,
   passes: List<SavedPass>,
+  lowered_from: Smoothing? = none,
 }
 
 pub data SavedPass is Json { ring: Size, setup: Setup, pen: Pen, is_hidden: Bool = false }
@@ -50,7 +51,13 @@ pub fn SavedSheet.of(sheet: Sheet) -> SavedSheet {
     smoothing: sheet.shape.smoothing,
     rings: rings.map(ring => ring.stations.map(station => (station.x, station.y))),
     passes,
+    lowered_from: sheet.shape.lowered_from,
   }
+}
+
+// Where the next loop's Smoothing starts is nothing that shows, so it doesn't make another sheet.
+pub fn SavedSheet.is_same_as(self, other: SavedSheet) -> Bool {
+  SavedSheet { ..self, lowered_from: other.lowered_from } == other
 }
 
 // Returns none if it isn't a sheet that the page could have made.
@@ -71,7 +78,14 @@ pub fn SavedSheet.restored(self) -> Sheet? {
   }
 
   sketch = Frozen.of(@sketch.map(((x, y)) => vector_of(x, y)))
-  var sheet = Sheet(Loop { sketch, smoothing: @smoothing, ring: try rings.first() }, paper: @paper)
+  shape = Loop {
+    sketch,
+    smoothing: @smoothing,
+    ring: try rings.first(),
+    lowered_from: @lowered_from,
+  }
+
+  var sheet = Sheet(shape, paper: @paper)
   for pass in @passes {
     pattern = try Pattern.of(try rings.get(pass.ring), pass.setup)
     sheet.add(pattern, pass.pen, is_hidden: pass.is_hidden)

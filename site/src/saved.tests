@@ -1,5 +1,5 @@
 import ./example
-import ./helpers { ellipse }
+import ./helpers { c_of_thickness, ellipse }
 import ./shapes { Shape }
 
 // The example's passes, and then one on a heart, with a star lying on the paper.
@@ -19,6 +19,13 @@ test "a sheet reads back just as it was, and each ring is saved once" {
   saved = SavedSheet.of(sheet)
   expect saved.rings.size == 3
   expect read(json.encode(saved))?.restored() == sheet
+}
+
+test "a lowered Smoothing reads back, with the setting before it" {
+  shape =
+    Loop.faithful(cutter.closed(c_of_thickness(90.0)), 28) else panic("it has a faithful ring")
+  expect shape.smoothing == 20 and shape.lowered_from == 28
+  expect read(json.encode(SavedSheet.of(Sheet(shape))))?.restored() == Sheet(shape)
 }
 
 fn round_rim(teeth: Size) -> List<(Coordinate, Coordinate)> {
@@ -61,6 +68,7 @@ const first_sheet: [u8] = embed "golden/first_sheet.json"
 test "a sheet from an earlier version still draws the same lace" {
   sheet = read(first_sheet.utf8_lossy())?.restored() else panic("it reads")
   [pass] = sheet.passes else panic("one pass")
+  expect sheet.shape.next_smoothing() == sheet.shape.smoothing
   ring = pass.pattern.ring
   expect ring.teeth == 48 and pass.pattern.gearing().laps() == 17
   expect ring.wheels(:inside).last() == 17 and ring.wheels(:outside).last() == 19

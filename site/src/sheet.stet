@@ -6,11 +6,36 @@ import ./ring { Ring }
 import ./vector { Bounds, Vector }
 
 // The sketch is kept beside its ring, so that the ring can be cut again with other smoothing.
-pub data Loop { sketch: Frozen<List<Vector>>, smoothing: Smoothing, ring: Frozen<Ring> }
+pub data Loop {
+  sketch: Frozen<List<Vector>>,
+  smoothing: Smoothing,
+  ring: Frozen<Ring>,
+  // The setting before it was lowered to keep this loop's shape, if it was.
+  lowered_from: Smoothing? = none,
+}
+
+// The setting that the next loop starts from.
+pub fn Loop.next_smoothing(self) -> Smoothing { @lowered_from else @smoothing }
 
 pub fn Loop.cut(sketch: [Vector], smoothing: Smoothing) -> Loop {
+  claim if succeeds { result.smoothing == smoothing and result.next_smoothing() == smoothing }
+
   points: List<Vector> = sketch
   Loop { sketch: Frozen.of(points), smoothing, ring: Frozen.of(cutter.cut(sketch, smoothing)) }
+}
+
+// Lowers the smoothing as far as it takes to keep the sketch's shape. Returns none if nothing does.
+pub fn Loop.faithful(sketch: [Vector], present: Smoothing) -> Loop? {
+  claim if result is some(shape) { shape.next_smoothing() == present }
+
+  (smoothing, ring) = try cutter.cut_faithfully(sketch, present)
+  points: List<Vector> = sketch
+  Loop {
+    sketch: Frozen.of(points),
+    smoothing,
+    ring: Frozen.of(ring),
+    lowered_from: if smoothing == present { none } else { present },
+  }
 }
 
 // A pass has a ring of its own, so its ink stays when another ring is laid on the paper.

@@ -69,12 +69,24 @@ fn take_other_tabs_sheet() {
 
 pub fn draw_loop(stroke: [Vector]) {
   sketch = cutter.closed(stroke) catch flaw { return refuse(flaw) }
-  lay_ring(sketch)
+  present = @sheet.shape.next_smoothing()
+  if Loop.faithful(sketch, present) is some(shape) {
+    lay_ring(shape)
+    if shape.smoothing < present {
+      toasts.show("Lowered Smoothing to {shape.smoothing} to keep the shape.")
+    }
+  } else {
+    lay_ring(Loop.cut(sketch, present) catch flaw { return refuse(flaw) })
+    toasts.show("Part of that loop was too thin to keep.", kind: :warning)
+  }
+}
+
+pub fn borrow(sketch: [Vector]) {
+  lay_ring(Loop.cut(sketch, @sheet.shape.next_smoothing()) catch flaw { return refuse(flaw) })
 }
 
 // The example's lace makes way for a new loop, but someone's own is left for them to build on.
-pub fn lay_ring(sketch: [Vector]) {
-  shape = Loop.cut(sketch, @sheet.shape.smoothing) catch flaw { return refuse(flaw) }
+fn lay_ring(shape: Loop) {
   clears = @is_example
   change(it => {
     it.shape = shape
