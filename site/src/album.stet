@@ -7,6 +7,7 @@ import ./bench
 import ./downloads
 import ./saved { SavedSheet }
 import ./sheet { Sheet }
+import ./shelf
 import ./studio
 
 // Drawing every sheet of a large album would take seconds, so each is kept with a small PNG.
@@ -47,18 +48,9 @@ pub fn keep(sheet: Sheet) {
     else return toasts.show("This browser couldn't keep it. Try the SVG.", kind: :error)
   if is_listed(sheet) { return }
   kept = Kept { at: Clock.now(), sheet: SavedSheet.of(sheet), thumbnail }
-  if not await store(page.uuid(), kept) {
+  if not await shelf.store(@records, page.uuid(), kept) {
     toasts.show("This browser has no room to keep it. Download it instead.", kind: :error)
   }
-}
-
-// If the browser won't store it, it's taken out again, since it would be gone after a reload.
-fn store(id: Text, kept: Kept) -> Bool {
-  @records.set(id, kept)
-  await until @records.is_saved or @records.has_failed
-  if @records.is_saved { return true }
-  @records.remove(id)
-  false
 }
 
 pub fn open(id: Str) {
@@ -71,16 +63,5 @@ pub fn open(id: Str) {
 pub action remove(id: Text) {
   overlap if running
 
-  kept = get(id) else return
-  @records.remove(id)
-  var wants_it_back = await toasts.show_with_button("Taken out of the album", "Put it back")
-  while wants_it_back and not await store(id, kept) {
-    // This is the sheet's only copy, so the offer stays until it's taken or dismissed.
-    wants_it_back = await toasts.show_with_button(
-      "This browser has no room to put it back.",
-      "Try again",
-      kind: :error,
-      duration: 0s,
-    )
-  }
+  await shelf.take_out(@records, id)
 }
