@@ -3,7 +3,6 @@ import json { Json }
 import page
 import storage
 import widgets/toasts
-import ./bench
 import ./downloads
 import ./saved { SavedSheet }
 import ./sheet { Sheet }
@@ -13,7 +12,7 @@ import ./studio
 // Drawing every sheet of a large album would take seconds, so each is kept with a small PNG.
 pub data Kept is Json { at: Moment, sheet: SavedSheet, thumbnail: List<u8> }
 
-const thumbnail_size = 320
+pub const thumbnail_size = 320
 
 live records = storage.records<Kept>("album")
 
@@ -51,13 +50,6 @@ pub fn keep(sheet: Sheet) {
   if not await shelf.store(@records, page.uuid(), kept) {
     toasts.show("This browser has no room to keep it. Download it instead.", kind: :error)
   }
-}
-
-pub fn open(id: Str) {
-  sheet =
-    get(id)?.sheet.restored() else return toasts.show("That sheet couldn't be read.", kind: :error)
-  studio.replace(sheet)
-  bench.set_out_as_before()
 }
 
 pub action remove(id: Text) {

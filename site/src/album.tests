@@ -1,17 +1,10 @@
 import test_tabs { BrowserTab, becomes_true, css, open_tab, wait }
 import ./example
-import ./page_helpers { blue_pass, gold_pass, inked, open_on_circle, open_with_two_passes }
+import ./page_helpers {
+  blue_pass, gold_pass, inked, keep_sheet, open_on_circle, open_with_two_passes,
+}
 
 with test_tabs
-
-fn keep_sheet(tab: BrowserTab) {
-  tab.click("Save")
-  tab.click("Keep in album")
-  expect becomes_true(20s, () => tab.is_visible("Kept"))
-  expect tab.is_disabled("Kept")
-  tab.click("Close")
-  wait(1s)
-}
 
 test "an empty album says how to fill it" {
   tab = open_on_circle()

@@ -13,6 +13,23 @@ ul {
   list-style: none;
 }
 
+.cleared {
+  margin-top: 16px;
+  padding-top: 14px;
+  border-top: 1px solid var(--border);
+}
+
+h3 {
+  margin: 0 0 4px;
+  font-family: var(--font-heading);
+  font-size: 1.05rem;
+}
+
+/* All five fit on one row of a wide screen. */
+.cleared ul {
+  grid-template-columns: repeat(auto-fill, minmax(7rem, 1fr));
+}
+
 li {
   display: grid;
   grid-template-columns: 1fr auto;

@@ -2,6 +2,10 @@
 import icons { Icon }
 import widgets/dialog
 import ./album
+import ./cleared
+import ./downloads
+import ./recent { most_listed }
+import ./saved { SavedSheet }
 
 pub view AlbumDialog(on.close) {
   <dialog.Dialog class="album" aria-labelledby="album-title" on.close={on.close()}>
@@ -17,35 +21,67 @@ pub view AlbumDialog(on.close) {
     } else if not album.is_loading and album.trouble is none {
       <p class="empty">"Nothing here yet. Press Save, and then Keep in album."</p>
     }
-    <ul tabindex="-1">
+    <ul class="kept" tabindex="-1">
       for index, id in album.newest_first key id {
-        <Tile id={id} number={index + 1} on.open={on.close()}/>
+        kept = album.get(id) else continue
+        <Tile
+          id={id}
+          name="sheet {index + 1}"
+          sheet={kept.sheet}
+          png={kept.thumbnail}
+          on.open={on.close()}
+          on.remove={album.remove(id)}
+        />
       }
     </ul>
+    <RecentlyCleared on.open={on.close()}/>
   </dialog.Dialog>
 }
 
-view Tile(id: Str, number: Int, on.open) {
+view RecentlyCleared(on.open) {
+  <section class="cleared" aria-labelledby="cleared-title">
+    <h3 id="cleared-title">"Recently cleared"</h3>
+    <p class="hint">
+      "The last {most_listed} sheets that you clear or replace wait here, unless they're kept."
+    </p>
+    if cleared.trouble is some(trouble) { <p class="trouble" role="alert">{trouble}</p> }
+    <ul tabindex="-1">
+      for index, entry in cleared.newest_first {
+        <Tile
+          id={entry.id}
+          name="cleared sheet {index + 1}"
+          sheet={entry.sheet}
+          png={none}
+          on.open={on.open()}
+          on.remove={cleared.remove(entry.id)}
+        />
+      }
+    </ul>
+  </section>
+}
+
+// A sheet that has no PNG stored with it is drawn when it's shown.
+view Tile(id: Str, name: Str, sheet: SavedSheet, png: List<u8>?, on.open, on.remove) {
   var thumbnail: File? = none
 
   task load {
-    kept = album.get(id) else return
-    @thumbnail = Files.from_bytes("lace.png", "image/png", kept.thumbnail)
+    bytes = png else (await downloads.png(sheet.restored() else return, album.thumbnail_size) else return)
+    @thumbnail = Files.from_bytes("lace.png", "image/png", bytes)
   }
 
   <li data-id={id}>
     <button
       class="plain tile"
-      aria-label="Open sheet {number}"
+      aria-label="Open {name}"
       on.click={
-        album.open(id)
+        cleared.open(sheet)
         on.open()
       }
     >
       if @thumbnail is some(file) { <img file={file} alt=""/> }
     </button>
-    <small>{(album.get(id)?.sheet.passes.size else 0).with_noun("pass", "passes")}</small>
-    <button class="ghost icon small" aria-label="Remove sheet {number}" on.click={album.remove(id)}>
+    <small>{sheet.passes.size.with_noun("pass", "passes")}</small>
+    <button class="ghost icon small" aria-label="Remove {name}" on.click={on.remove()}>
       <Icon name={icons.trash_2}/>
     </button>
   </li>

@@ -1,6 +1,6 @@
-import test_tabs { BrowserTab, becomes_true, css, open_tab, wait }
+import test_tabs { BrowserTab, css, open_tab, wait }
 import ./helpers { c_of_thickness, ellipse }
-import ./page_helpers { draw, ring_teeth, roll_to_the_end }
+import ./page_helpers { draw, keep_sheet, ring_teeth, roll_to_the_end }
 
 with test_tabs
 
@@ -80,11 +80,7 @@ test "a kept sheet is still called kept once the slider has been moved and put b
   set_time_limit(120s)
   tab = open_on_thin_c()
   roll_to_the_end(tab)
-  tab.click("Save")
-  tab.click("Keep in album")
-  expect becomes_true(20s, () => tab.is_visible("Kept"))
-  tab.click("Close")
-  wait(1s)
+  keep_sheet(tab)
   tab.type("Smoothing", "22")
   tab.type("Smoothing", "20")
   tab.click("Save")

@@ -1,4 +1,4 @@
-import test_tabs { BrowserTab, css, open_tab }
+import test_tabs { BrowserTab, becomes_true, css, open_tab, wait }
 import ./vector { Vector }
 
 // Where these points of the paper are within the stage, in pixels.
@@ -52,6 +52,15 @@ pub fn open_with_two_passes() -> BrowserTab {
   tab.click("Bold")
   roll_to_the_end(tab)
   tab
+}
+
+pub fn keep_sheet(tab: BrowserTab) {
+  tab.click("Save")
+  tab.click("Keep in album")
+  expect becomes_true(20s, () => tab.is_visible("Kept"))
+  expect tab.is_disabled("Kept")
+  tab.click("Close")
+  wait(1s)
 }
 
 // The color, width and number of laps of each pass on the paper, from the bottom up.

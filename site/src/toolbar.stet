@@ -1,6 +1,7 @@
 // The buttons that act on the whole sheet.
 import icons { Icon }
 import ./album_dialog { AlbumDialog }
+import ./cleared
 import ./save_dialog { SaveDialog }
 import ./sheet { Sheet }
 import ./studio
@@ -29,7 +30,7 @@ pub view Toolbar() {
     >
       <Icon name={icons.redo_2}/>
     </button>
-    <button class="ghost" disabled={studio.sheet.passes.is_empty()} on.click={studio.clear()}>
+    <button class="ghost" disabled={studio.sheet.passes.is_empty()} on.click={cleared.clear()}>
       <Icon name={icons.eraser}/>"Clear"
     </button>
     <button class="ghost" on.click={@shows_album = true}><Icon name={icons.images}/>"Album"</button>

@@ -1,0 +1,207 @@
+import json
+import test_tabs { BrowserTab, becomes_true, css, open_tab, wait }
+import ./page_helpers {
+  blue_pass, gold_pass, inked, keep_sheet, open_on_circle, open_with_two_passes, roll_to_the_end,
+}
+
+with test_tabs
+
+const only_undo = "This browser wouldn't store that sheet, so only Undo can bring it back."
+
+fn roll(tab: BrowserTab, teeth: Int) {
+  tab.type("Teeth", "{teeth}")
+  roll_to_the_end(tab)
+}
+
+fn roll_and_clear(tab: BrowserTab, wheels: [Int]) {
+  for teeth in wheels {
+    roll(tab, teeth)
+    tab.click("Clear")
+  }
+}
+
+fn open_album(tab: BrowserTab) {
+  tab.click("Album")
+  wait(1s)
+}
+
+fn close_album(tab: BrowserTab) {
+  tab.click("Close")
+  wait(1s)
+}
+
+fn open_sheet(tab: BrowserTab, name: Str) {
+  open_album(tab)
+  tab.click("Open {name}")
+  wait(1s)
+}
+
+// The first wheel of each sheet that the open album shows as cleared, from what's stored.
+fn wheels_shown(tab: BrowserTab) -> List<Int> {
+  var wheels = List<Int>()
+  for number in 1..=tab.count(css(".cleared li")) {
+    id = tab.attribute(css(".cleared li:nth-child({number})"), "data-id") else panic("an id")
+    file = tab.stored_file("cleared/{id}") else panic("a listed sheet is stored")
+    record = json.try_decode<Cleared>(file.text()) else panic("it reads")
+    wheels.push(record.sheet.passes[0].setup.wheel)
+  }
+
+  wheels
+}
+
+fn listed(tab: BrowserTab) -> List<Int> {
+  open_album(tab)
+  wheels = wheels_shown(tab)
+  close_album(tab)
+  wheels
+}
+
+test "a cleared sheet outlasts a reload, isn't called kept, and is listed once" {
+  set_time_limit(120s)
+  tab = open_with_two_passes()
+  tab.click("Clear")
+  tab.reload()
+  open_album(tab)
+  expect tab.texts(css(".cleared small")) == ["2 passes"] and tab.count(css(".kept li")) == 0
+  expect becomes_true(20s, () => tab.count(css(".cleared img")) == 1)
+  tab.click("Open cleared sheet 1")
+  expect inked(tab) == [gold_pass, blue_pass] and tab.value("Teeth") == "32"
+  wait(1s)
+  tab.click("Save")
+  expect tab.is_enabled("Keep in album")
+  close_album(tab)
+  tab.click("Clear")
+  expect listed(tab) == [30]
+}
+
+test "the example, a kept sheet and a bare one aren't listed" {
+  set_time_limit(120s)
+  tab = open_tab("/")
+  tab.click("Clear")
+  roll(tab, 20)
+  keep_sheet(tab)
+  tab.reload()
+  tab.click("Clear")
+  expect inked(tab) == []
+  open_sheet(tab, "sheet 1")
+  open_album(tab)
+  expect tab.count(css(".cleared li")) == 0 and tab.count(css(".kept li")) == 1
+}
+
+test "a sixth sheet pushes out the oldest, even as that's opened, and never a kept one" {
+  set_time_limit(180s)
+  tab = open_with_two_passes()
+  keep_sheet(tab)
+  open_album(tab)
+  kept = "album/{tab.attribute(css(".kept li"), "data-id") else ""}"
+  as_kept = tab.stored_file(kept) else panic("it's stored")
+  close_album(tab)
+  tab.click("Clear")
+  roll_and_clear(tab, [20, 21, 22, 23, 24, 25])
+  expect listed(tab) == [25, 24, 23, 22, 21]
+
+  roll(tab, 26)
+  open_sheet(tab, "cleared sheet 5")
+  expect tab.texts(css("#gearing")) == ["21 teeth on 156 make 52 petals"] and inked(tab).size == 1
+  expect listed(tab) == [26, 25, 24, 23, 22]
+  expect tab.stored_file(kept) == as_kept
+  open_sheet(tab, "sheet 1")
+  expect inked(tab) == [gold_pass, blue_pass] and listed(tab) == [21, 26, 25, 24, 23]
+}
+
+test "a sheet that's there already moves to the front, but not if it stays on the table" {
+  set_time_limit(120s)
+  tab = open_on_circle()
+  roll_and_clear(tab, [20, 21, 22])
+  for _ in 0..2 { open_sheet(tab, "cleared sheet 3") }
+  expect listed(tab) == [22, 21, 20]
+  tab.click("Clear")
+  expect listed(tab) == [20, 22, 21]
+}
+
+test "Undo and Redo leave the list alone" {
+  set_time_limit(120s)
+  tab = open_on_circle()
+  roll_and_clear(tab, [20, 21])
+  for _ in 0..3 { tab.click("Undo") }
+  expect inked(tab).size == 1 and listed(tab) == [21, 20]
+  tab.click("Redo")
+  expect inked(tab) == [] and listed(tab) == [21, 20]
+}
+
+test "a removed sheet can be put back in its place, and one that was pushed out stays out" {
+  set_time_limit(180s)
+  tab = open_on_circle()
+  roll_and_clear(tab, [20, 21, 22, 23, 24, 25])
+  open_album(tab)
+  tab.click("Remove cleared sheet 2")
+  expect wheels_shown(tab) == [25, 23, 22, 21]
+  is_put_back = each(false, true)
+  if is_put_back { tab.click("Put it back") }
+  wait(1s)
+  tab.reload()
+  expect listed(tab)
+    == if is_put_back { [25, 24, 23, 22, 21].list() } else { [25, 23, 22, 21].list() }
+}
+
+test "with storage full, the sheet still goes, the list stays, and the page says to use Undo" {
+  set_time_limit(180s)
+  tab = open_on_circle()
+  roll_and_clear(tab, [20, 21, 22, 23, 24])
+  wait(1s)
+  tab.set_storage_full(true)
+  roll(tab, 30)
+  is_cleared = each(true, false)
+  if is_cleared { tab.click("Clear") } else { open_sheet(tab, "cleared sheet 1") }
+  expect becomes_true(5s, () => tab.is_visible(only_undo))
+  expect inked(tab).size == if is_cleared { 0 } else { 1 }
+  expect not inked(tab).has(gold_pass) and listed(tab) == [24, 23, 22, 21, 20]
+  tab.click("Undo")
+  expect inked(tab) == [gold_pass]
+
+  tab.set_storage_full(false)
+  wait(20s)
+  tab.click("Clear")
+  expect listed(tab) == [30, 24, 23, 22, 21] and not tab.is_visible(only_undo)
+}
+
+test "every tab sees the list, and two that clear in turn lose nothing" {
+  set_time_limit(180s)
+  first = open_on_circle()
+  second = open_tab("/")
+  for teeth in 20..=25 {
+    roll_and_clear(if teeth % 2 == 0 { first } else { second }, [teeth])
+  }
+
+  expect listed(first) == [25, 24, 23, 22, 21] and listed(second) == [25, 24, 23, 22, 21]
+}
+
+test "a sheet that two tabs stored at the same moment is listed once" {
+  set_time_limit(120s)
+  tab = open_on_circle()
+  second = open_tab("/")
+  roll_and_clear(tab, [20])
+  open_album(tab)
+  id = tab.attribute(css(".cleared li"), "data-id") else panic("an id")
+  tab.store_file("cleared/twin", tab.stored_file("cleared/{id}")?.body else panic("it's stored"))
+  close_album(tab)
+  expect listed(tab) == [20] and listed(second) == [20]
+}
+
+test "a cleared sheet that can't be read is reported" {
+  tab = open_on_circle()
+  tab.store_file("cleared/damaged", `{"at":`.bytes)
+  tab.reload()
+  tab.click("Album")
+  expect becomes_true(5s, () => tab.is_visible("1 cleared sheet couldn't be read."))
+}
+
+test "a sheet whose passes are all hidden is listed too" {
+  set_time_limit(120s)
+  tab = open_on_circle()
+  roll(tab, 20)
+  tab.click("Hide pass 1")
+  tab.click("Clear")
+  open_album(tab)
+  expect becomes_true(20s, () => tab.count(css(".cleared img")) == 1)
+}
