@@ -3,7 +3,6 @@ import icons { Icon }
 import widgets/dialog
 import ./album
 import ./cleared
-import ./downloads
 import ./recent { most_listed }
 import ./saved { SavedSheet }
 
@@ -23,22 +22,40 @@ pub view AlbumDialog(on.close) {
     }
     <ul class="kept" tabindex="-1">
       for index, id in album.newest_first key id {
-        kept = album.get(id) else continue
-        <Tile
-          id={id}
-          name="sheet {index + 1}"
-          sheet={kept.sheet}
-          png={kept.thumbnail}
-          on.open={on.close()}
-          on.remove={album.remove(id)}
-        />
+        <KeptTile id={id} number={index + 1} on.open={on.close()}/>
       }
     </ul>
     <RecentlyCleared on.open={on.close()}/>
   </dialog.Dialog>
 }
 
+view KeptTile(id: Str, number: Int, on.open) {
+  var thumbnail: File? = none
+
+  task load {
+    kept = album.get(id) else return
+    @thumbnail = Files.from_bytes("lace.png", "image/png", kept.thumbnail)
+  }
+
+  if album.get(id) is some(kept) {
+    <Tile
+      id={id}
+      name="sheet {number}"
+      sheet={kept.sheet}
+      thumbnail={@thumbnail}
+      on.open={on.open()}
+      on.remove={album.remove(id)}
+    />
+  }
+}
+
 view RecentlyCleared(on.open) {
+  task draw {
+    restart on cleared.newest_first
+
+    await cleared.draw_thumbnails()
+  }
+
   <section class="cleared" aria-labelledby="cleared-title">
     <h3 id="cleared-title">"Recently cleared"</h3>
     <p class="hint">
@@ -51,7 +68,7 @@ view RecentlyCleared(on.open) {
           id={entry.id}
           name="cleared sheet {index + 1}"
           sheet={entry.sheet}
-          png={none}
+          thumbnail={cleared.thumbnails.get(entry.id)}
           on.open={on.open()}
           on.remove={cleared.remove(entry.id)}
         />
@@ -60,15 +77,7 @@ view RecentlyCleared(on.open) {
   </section>
 }
 
-// A sheet that has no PNG stored with it is drawn when it's shown.
-view Tile(id: Str, name: Str, sheet: SavedSheet, png: List<u8>?, on.open, on.remove) {
-  var thumbnail: File? = none
-
-  task load {
-    bytes = png else (await downloads.png(sheet.restored() else return, album.thumbnail_size) else return)
-    @thumbnail = Files.from_bytes("lace.png", "image/png", bytes)
-  }
-
+view Tile(id: Str, name: Str, sheet: SavedSheet, thumbnail: File?, on.open, on.remove) {
   <li data-id={id}>
     <button
       class="plain tile"
@@ -78,7 +87,7 @@ view Tile(id: Str, name: Str, sheet: SavedSheet, png: List<u8>?, on.open, on.rem
         on.open()
       }
     >
-      if @thumbnail is some(file) { <img file={file} alt=""/> }
+      if thumbnail is some(file) { <img file={file} alt=""/> }
     </button>
     <small>{sheet.passes.size.with_noun("pass", "passes")}</small>
     <button class="ghost icon small" aria-label="Remove {name}" on.click={on.remove()}>

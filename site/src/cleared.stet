@@ -4,12 +4,13 @@ import storage
 import widgets/toasts
 import ./album
 import ./bench
+import ./downloads
 import ./recent { Cleared, Entry }
 import ./saved { SavedSheet }
 import ./shelf
 import ./studio
 
-// These have no thumbnails, since a reload could come while one was being drawn.
+// These are stored without thumbnails, since a reload could come while one was being drawn.
 live records = storage.records<Cleared>("cleared")
 
 live entries = @records.all.map((id, it) => Entry { id, at: it.at, sheet: it.sheet })
@@ -17,6 +18,8 @@ live entries = @records.all.map((id, it) => Entry { id, at: it.at, sheet: it.she
 pub live newest_first = recent.listed(@entries)
 
 live pushed_out = @records.all.keys().filter(id => not @newest_first.any(entry => entry.id == id))
+
+pub var thumbnails = Map<Text, File>()
 
 // Until both parts of the album have been read, there's no telling whether a sheet is in one.
 live is_ready = not @records.is_loading and not album.is_loading
@@ -74,6 +77,20 @@ task tidy {
   run while @records.is_saved and not @pushed_out.is_empty()
 
   for id in copy @pushed_out { @records.remove(id) }
+}
+
+// A full sheet can take most of a second to draw, so the page gets to show itself before each.
+pub fn draw_thumbnails() {
+  listed = @newest_first
+  @thumbnails.retain((id, _) => listed.any(entry => entry.id == id))
+  for entry in listed {
+    if @thumbnails.has(entry.id) { continue }
+    _ = await Window.next_frame()
+    await sleep(1ms)
+    png = await downloads.png(entry.sheet.restored() else continue, album.thumbnail_size)
+      else continue
+    @thumbnails[entry.id] = Files.from_bytes("lace.png", "image/png", png)
+  }
 }
 
 pub action remove(id: Text) {
