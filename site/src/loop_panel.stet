@@ -35,6 +35,7 @@ pub view LoopPanel() {
         value={studio.sheet.shape.smoothing}
         on.input={studio.set_smoothing(value)}
       />
+      <span id="smoothing" class="reading">{studio.sheet.shape.smoothing}</span>
     </label>
   </section>
 }

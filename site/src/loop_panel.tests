@@ -16,7 +16,10 @@ fn open_on_thin_c() -> BrowserTab {
   tab
 }
 
-fn reading(tab: BrowserTab) -> Text { "{ring_teeth(tab)} at {tab.value("Smoothing")}" }
+fn reading(tab: BrowserTab) -> Text {
+  expect tab.texts(css("#smoothing")) == [tab.value("Smoothing")]
+  "{ring_teeth(tab)} at {tab.value("Smoothing")}"
+}
 
 test "a thin C lowers Smoothing in one step, and the slider still gives what's asked for" {
   set_time_limit(120s)
