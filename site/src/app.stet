@@ -1,14 +1,20 @@
 // The page, which puts the paper between its controls.
 import widgets/toasts
 import widgets/tooltips
+import ./cleared
 import ./commands
 import ./loop_panel { LoopPanel }
 import ./pass_list { PassList }
 import ./pen_panel { PenPanel }
 import ./stage { Stage }
+import ./studio
 import ./toolbar { Toolbar }
 import ./transport { Transport }
 import ./wheel_panel { WheelPanel }
+
+// No button, now or later, can clear or replace the sheet without going by Recently cleared.
+claim before studio.clear() { cleared.set_aside called }
+claim before studio.replace(_) { cleared.set_aside called }
 
 view Page() {
   <div class="app" on.keydown={commands.press(event)}>

@@ -47,17 +47,18 @@ pub action open(saved: SavedSheet) {
 
   sheet = saved.restored() else return toasts.show("That sheet couldn't be read.", kind: :error)
   await until @is_ready
-  if not saved.is_same_as(SavedSheet.of(studio.sheet)) { set_aside() }
+  set_aside(replacement: copy saved)
   studio.replace(sheet)
   bench.set_out_as_before()
 }
 
 // Stores the sheet that's about to leave the table, if it has lace that would be lost.
-action set_aside() {
+action set_aside(replacement: SavedSheet? = none) {
   overlap if running
 
   if studio.sheet.passes.is_empty() or studio.is_example or album.has(studio.sheet) { return }
   sheet = SavedSheet.of(studio.sheet)
+  if replacement is some(other) and other.is_same_as(sheet) { return }
   if @records.is_saved and @newest_first.first() is some(front) and front.sheet.is_same_as(sheet) {
     return
   }

@@ -48,13 +48,21 @@ pub fn plain_suggestions(ring: Int, largest: Int) -> List<Int?> {
     medium is some(other) and ring % wheel != 0 and ring.gcd(wheel) >= 2 * ring.gcd(other)
   })
 
-  sparse = if far_sparser is none { wheels.first_where(wheel => ring.gcd(wheel) >= 4) } else { far_sparser }
+  sparse = if far_sparser is none {
+    wheels.first_where(wheel => ring.gcd(wheel) >= 4)
+  } else {
+    far_sparser
+  }
+
   [sparse, medium, wheels.first_where(wheel => ring.gcd(wheel) == 1)]
 }
 
 // A letter C that's 760 across, and open to the right.
 pub fn c_of_thickness(thickness: F64, count: Size = 100) -> List<Vector> {
-  arc = List.filled_by(count, index => Vector.at_angle(0.6 + (tau - 1.2) * F64(index) / F64(count - 1)))
+  arc = List.filled_by(
+    count,
+    index => Vector.at_angle(0.6 + (tau - 1.2) * F64(index) / F64(count - 1)),
+  )
   arc.map(direction => direction * 380.0)
     + arc.reversed().map(direction => direction * (380.0 - thickness))
 }

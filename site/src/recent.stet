@@ -21,14 +21,37 @@ pub fn listed(entries: [Entry]) -> List<Entry> {
   // No sheet is lost until five later ones push it out.
   claim every entry in entries { is_accounted_for(entry, result) }
 
+  in_order = newest_first(entries)
   var newest = List<Entry>()
-  for entry in entries.sorted_by(it => (it.at, it.id[..])).reversed() {
+  for done, entry in in_order {
+    invariant every it in newest {
+      every rest in done..in_order.size { it.at >= in_order[rest].at }
+    }
+
+    invariant every later, it in newest {
+      every earlier in 0..later {
+        newest[earlier].at >= it.at and not newest[earlier].sheet.is_same_as(it.sheet)
+      }
+    }
+
+    invariant every index in 0..done { is_accounted_for(in_order[index], newest) }
+
     if newest.size < most_listed and not newest.any(it => it.sheet.is_same_as(entry.sheet)) {
       newest.push(entry)
     }
   }
 
   newest
+}
+
+// Ties go by id, so that every tab agrees on them.
+fn newest_first(entries: [Entry]) -> List<Entry> {
+  claim is_permutation(result, entries)
+  claim every later, entry in result {
+    every earlier in 0..later { result[earlier].at >= entry.at }
+  }
+
+  entries.sorted_by(entry => (entry.at, entry.id[..])).reversed()
 }
 
 spec fn is_accounted_for(entry: Entry, list: [Entry]) -> Bool {

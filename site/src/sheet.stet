@@ -18,7 +18,9 @@ pub data Loop {
 pub fn Loop.next_smoothing(self) -> Smoothing { @lowered_from else @smoothing }
 
 pub fn Loop.cut(sketch: [Vector], smoothing: Smoothing) -> Loop {
-  claim if succeeds { result.smoothing == smoothing and result.next_smoothing() == smoothing }
+  claim if succeeds {
+    result.smoothing == smoothing and result.next_smoothing() == smoothing
+  }
 
   points: List<Vector> = sketch
   Loop { sketch: Frozen.of(points), smoothing, ring: Frozen.of(cutter.cut(sketch, smoothing)) }
