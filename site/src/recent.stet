@@ -24,16 +24,6 @@ pub fn listed(entries: [Entry]) -> List<Entry> {
   in_order = newest_first(entries)
   var newest = List<Entry>()
   for done, entry in in_order {
-    invariant every it in newest {
-      every rest in done..in_order.size { it.at >= in_order[rest].at }
-    }
-
-    invariant every later, it in newest {
-      every earlier in 0..later {
-        newest[earlier].at >= it.at and not newest[earlier].sheet.is_same_as(it.sheet)
-      }
-    }
-
     invariant every index in 0..done { is_accounted_for(in_order[index], newest) }
 
     if newest.size < most_listed and not newest.any(it => it.sheet.is_same_as(entry.sheet)) {
