@@ -4,6 +4,7 @@ import widgets/tooltips
 import ./cleared
 import ./commands
 import ./loop_panel { LoopPanel }
+import ./page_panel { PagePanel }
 import ./pass_list { PassList }
 import ./pen_panel { PenPanel }
 import ./stage { Stage }
@@ -27,7 +28,7 @@ view Page() {
     </header>
     <main>
       <div class="easel"><Stage/><Transport/></div>
-      <div class="controls before"><LoopPanel/><WheelPanel/></div>
+      <div class="controls before"><LoopPanel/><WheelPanel/><PagePanel/></div>
       <div class="controls after"><PenPanel/><PassList/></div>
     </main>
     <toasts.ToastList/>

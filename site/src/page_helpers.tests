@@ -78,3 +78,21 @@ pub fn inked(tab: BrowserTab) -> List<Text> {
 
 pub const gold_pass = "#ffd166 1.4 5"
 pub const blue_pass = "#6cb4ff 2.6 8"
+
+pub fn roll_wheel(tab: BrowserTab, teeth: Int, hole: Int) {
+  tab.type("Teeth", "{teeth}")
+  tab.type("Pen hole", "{hole}")
+  roll_to_the_end(tab)
+}
+
+// One gold pass of 31 laps, inside the circle.
+pub fn open_on_dense_circle() -> BrowserTab {
+  tab = open_on_circle()
+  roll_wheel(tab, 31, 88)
+  tab
+}
+
+// What the Page panel shows as chosen, such as "Upright A4 10 mm".
+pub fn chosen_page(tab: BrowserTab) -> Text {
+  tab.texts(css(`[aria-labelledby="page-title"] [aria-pressed="true"], #margin`)).join(" ")
+}

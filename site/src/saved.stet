@@ -2,6 +2,7 @@
 // change if the cutter does, and is measured afresh when it's read, so that no saved text can bring
 // in a wheel that doesn't fit.
 import json { Json }
+import ./card { Card }
 import ./cutter { Smoothing }
 import ./fit { Coordinate, grains_per_unit }
 import ./pattern { Pattern, Setup }
@@ -19,6 +20,7 @@ pub data SavedSheet is Json {
   rings: List<List<(Coordinate, Coordinate)>>,
   passes: List<SavedPass>,
   lowered_from: Smoothing? = none,
+  card: Card = Card {},
 }
 
 pub data SavedPass is Json { ring: Size, setup: Setup, pen: Pen, is_hidden: Bool = false }
@@ -29,6 +31,7 @@ spec fn SavedPass.describes(self, pass: Pass) -> Bool {
 
 pub fn SavedSheet.of(sheet: Sheet) -> SavedSheet {
   claim result.paper == sheet.paper and result.passes.size == sheet.passes.size
+  claim result.card == sheet.card
   claim every index, pass in sheet.passes { result.passes[index].describes(pass) }
 
   var rings: List<Frozen<Ring>> = [sheet.shape.ring], passes = List<SavedPass>()
@@ -52,6 +55,7 @@ pub fn SavedSheet.of(sheet: Sheet) -> SavedSheet {
     rings: rings.map(ring => ring.stations.map(station => (station.x, station.y))),
     passes,
     lowered_from: sheet.shape.lowered_from,
+    card: sheet.card,
   }
 }
 
@@ -65,6 +69,7 @@ pub fn SavedSheet.restored(self) -> Sheet? {
   // No pass is dropped, changed or put out of order.
   claim if result is some(sheet) {
     sheet.paper == @paper
+      and sheet.card == @card
       and sheet.passes.size == @passes.size
       and every index, pass in sheet.passes { @passes[index].describes(pass) }
   }
@@ -85,7 +90,7 @@ pub fn SavedSheet.restored(self) -> Sheet? {
     lowered_from: @lowered_from,
   }
 
-  var sheet = Sheet(shape, paper: @paper)
+  var sheet = Sheet(shape, paper: @paper, card: @card)
   for pass in @passes {
     pattern = try Pattern.of(try rings.get(pass.ring), pass.setup)
     sheet.add(pattern, pass.pen, is_hidden: pass.is_hidden)

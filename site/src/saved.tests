@@ -11,6 +11,7 @@ fn with_three_rings() -> Sheet {
   sheet.set_hidden(2, true)
   sheet.shape = Loop.cut(Shape.star.sketch(), 40)
   sheet.paper = :cream
+  sheet.card = Card { size: :letter, orientation: :sideways, margin: 25 }
   sheet
 }
 
@@ -69,6 +70,7 @@ test "a sheet from an earlier version still draws the same lace" {
   sheet = read(first_sheet.utf8_lossy())?.restored() else panic("it reads")
   [pass] = sheet.passes else panic("one pass")
   expect sheet.shape.next_smoothing() == sheet.shape.smoothing
+  expect sheet.card.size == :free and sheet.card.margin == 10
   ring = pass.pattern.ring
   expect ring.teeth == 48 and pass.pattern.gearing().laps() == 17
   expect ring.wheels(:inside).last() == 17 and ring.wheels(:outside).last() == 19

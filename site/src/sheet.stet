@@ -1,4 +1,5 @@
 // A sheet of paper, with the ring that's lying on it.
+import ./card { Card }
 import ./cutter { Smoothing }
 import ./pattern { Pattern }
 import ./pens { Ink, Paper, Pen }
@@ -47,7 +48,7 @@ pub data Pass { key id: Int, pattern: Pattern, pen: Pen, is_hidden: Bool = false
 pub const most_passes = 16
 
 // The passes are in the order that they're drawn, so the last is on top.
-pub type Sheet { pub shape: Loop, pub paper: Paper, pub readonly passes: List<Pass> }
+pub type Sheet { pub shape: Loop, pub paper: Paper, pub card: Card, pub readonly passes: List<Pass> }
   claim @passes.size <= 16
 
   // A pass is found by its id, so nothing that's done to one reaches another.
@@ -55,10 +56,11 @@ pub type Sheet { pub shape: Loop, pub paper: Paper, pub readonly passes: List<Pa
     every earlier in 0..later { @passes[earlier].id != pass.id }
   }
 
-pub fn Sheet.new(shape: Loop, paper: Paper = :midnight) -> Sheet {
+pub fn Sheet.new(shape: Loop, paper: Paper = :midnight, card: Card = Card {}) -> Sheet {
   claim identical(result.shape, shape) and result.paper == paper and result.passes.is_empty()
+  claim result.card == card
 
-  Sheet { shape, paper, passes: [] }
+  Sheet { shape, paper, card, passes: [] }
 }
 
 pub fn Sheet.is_full(self) -> Bool {

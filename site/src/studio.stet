@@ -2,6 +2,7 @@
 import storage
 import extra/undo { History }
 import widgets/toasts
+import ./card { Card, Margin, Orientation, PageSize }
 import ./cutter { Flaw, Smoothing }
 import ./example
 import ./motion
@@ -27,8 +28,10 @@ pub var sheet = stored_sheet()
 
 var history = History<Sheet>.new(max_steps: 200)
 
-// However many moves of the Smoothing slider come in a row, they're undone as one.
-var was_smoothed_last = false
+// However many changes come in a row from one of these controls, they're undone as one.
+type Control = smoothing | margin
+
+var last_control: Control? = none
 
 pub live ring = @sheet.shape.ring
 pub live can_undo = @history.can_undo()
@@ -63,7 +66,7 @@ task greet {
 fn take_other_tabs_sheet() {
   rolling.put_away()
   @history.clear()
-  @was_smoothed_last = false
+  @last_control = none
   @sheet = stored_sheet()
 }
 
@@ -96,11 +99,25 @@ fn lay_ring(shape: Loop) {
 
 pub fn set_smoothing(smoothing: Smoothing) {
   shape = Loop.cut(@sheet.shape.sketch.value, smoothing) catch flaw { return refuse(flaw) }
-  if @was_smoothed_last { @history.undo(edit @sheet) }
-  @history.record(@sheet)
+  begin_step(:smoothing)
   @sheet.shape = shape
-  settle()
-  @was_smoothed_last = true
+  settle(control: :smoothing)
+}
+
+pub fn set_page_size(size: PageSize) { set_card(Card { ..@sheet.card, size }) }
+pub fn set_orientation(orientation: Orientation) { set_card(Card { ..@sheet.card, orientation }) }
+pub fn set_margin(margin: Margin) { set_card(Card { ..@sheet.card, margin }, control: :margin) }
+
+// No ring or pass changes, so a pass that's rolling goes on.
+fn set_card(card: Card, control: Control? = none) {
+  if card == @sheet.card { return }
+  begin_step(control)
+  @sheet.card = card
+  save(control)
+}
+
+fn begin_step(control: Control?) {
+  if control is none or control != @last_control { @history.record(@sheet) }
 }
 
 fn refuse(flaw: Flaw) { toasts.show(flaw.advice, kind: :warning) }
@@ -140,9 +157,13 @@ pub fn redo() {
   if @history.redo(edit @sheet) { settle() }
 }
 
-// This follows every change to the sheet.
-fn settle() {
+// This follows every change that could touch the lace.
+fn settle(control: Control? = none) {
   rolling.put_away()
-  @was_smoothed_last = false
+  save(control)
+}
+
+fn save(control: Control?) {
+  @last_control = control
   @store.set(SavedSheet.of(@sheet))
 }

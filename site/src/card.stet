@@ -1,0 +1,41 @@
+// What makes a sheet a card: the page that it's printed on. Lengths here are in millimetres.
+import json { Json }
+import ./vector { Vector }
+
+pub table PageSize | label: Str | sides: (F64, F64)? {
+  free             | "Free"     | none
+  a6               | "A6"       | (105.0, 148.0)
+  five_by_seven    | "5 × 7 in" | (127.0, 177.8)
+  a4               | "A4"       | (210.0, 297.0)
+  letter           | "Letter"   | (215.9, 279.4)
+}
+
+pub table Orientation | label: Str {
+  upright             | "Upright"
+  sideways            | "Sideways"
+}
+
+pub type Margin = Int where 5 <= it <= 25
+
+// On Free the rest is remembered, for when there's a page again.
+pub data Card is Json {
+  size: PageSize = :free,
+  orientation: Orientation = :upright,
+  margin: Margin = 10,
+}
+
+pub data Format { width: F64, height: F64, margin: F64 }
+
+// The page as it lies, or none on Free.
+pub fn Card.format(self) -> Format? {
+  (short, long) = try @size.sides
+  match @orientation {
+    :upright => Format { width: short, height: long, margin: F64(@margin) }
+    :sideways => Format { width: long, height: short, margin: F64(@margin) }
+  }
+}
+
+// The width and height within the margins.
+pub fn Format.room(self) -> Vector {
+  Vector { x: @width - 2.0 * @margin, y: @height - 2.0 * @margin }
+}
