@@ -1,6 +1,7 @@
 import json
 import test_tabs { BrowserTab, becomes_true, css }
 import ./album { Kept }
+import ./helpers { numbers, traced }
 import ./page_helpers { open_on_circle, open_with_two_passes, roll_to_the_end }
 import ./png_helpers { Image }
 import ./vector { Vector }
@@ -20,10 +21,6 @@ fn attribute(tag: Str, name: Str) -> Text {
   (tag.cut_text(" {name}=\"").1 else panic("the tag has {name}")).cut('"').0
 }
 
-fn numbers(text: Str) -> List<F64> {
-  text.words().list().map(word => word.to_float() else panic("a number"))
-}
-
 // A color as red, green and blue, each from 0 to 255.
 data Color { red: F64, green: F64, blue: F64 }
 Color is vector
@@ -39,29 +36,6 @@ fn Color.matches(self, pixel: [u8]) -> Bool {
     and (F64(pixel[0]) - @red).abs() <= 3.0
     and (F64(pixel[1]) - @green).abs() <= 3.0
     and (F64(pixel[2]) - @blue).abs() <= 3.0
-}
-
-// Points less than half a pixel apart along a path of M, C and S commands.
-fn traced(path: Str, corner: Vector, scale: F64) -> List<Vector> {
-  flat = numbers(path.replace("M", " ").replace("C", " ").replace("S", " "))
-  given = flat.chunks(2).map(pair => (Vector { x: pair[0], y: pair[1] } - corner) * scale)
-  var points = List<Vector>(), from = given[0], leaving = given[1]
-  for at in 2..given.size by 2 {
-    (arriving, to) = (given[at], given[at + 1])
-    length = from.distance_to(leaving) + leaving.distance_to(arriving) + arriving.distance_to(to)
-    count = (3.0 * length).to_int_clamped() + 2
-    for index in 0..count {
-      share = F64(index) / F64(count)
-      middle = leaving.toward(arriving, share)
-      early = from.toward(leaving, share).toward(middle, share)
-      points.push(early.toward(middle.toward(arriving.toward(to, share), share), share))
-    }
-
-    from = to
-    leaving = to * 2.0 - arriving
-  }
-
-  points
 }
 
 // How far the line is from the middle of each pixel that's near it.

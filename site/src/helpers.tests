@@ -66,3 +66,30 @@ pub fn c_of_thickness(thickness: F64, count: Size = 100) -> List<Vector> {
   arc.map(direction => direction * 380.0)
     + arc.reversed().map(direction => direction * (380.0 - thickness))
 }
+
+pub fn numbers(text: Str) -> List<F64> {
+  text.words().list().map(word => word.to_float() else panic("a number"))
+}
+
+// Points less than half a pixel apart along a path of M, C and S commands.
+pub fn traced(path: Str, corner: Vector, scale: F64) -> List<Vector> {
+  flat = numbers(path.replace("M", " ").replace("C", " ").replace("S", " "))
+  given = flat.chunks(2).map(pair => (Vector { x: pair[0], y: pair[1] } - corner) * scale)
+  var points = List<Vector>(), from = given[0], leaving = given[1]
+  for at in 2..given.size by 2 {
+    (arriving, to) = (given[at], given[at + 1])
+    length = from.distance_to(leaving) + leaving.distance_to(arriving) + arriving.distance_to(to)
+    count = (3.0 * length).to_int_clamped() + 2
+    for index in 0..count {
+      share = F64(index) / F64(count)
+      middle = leaving.toward(arriving, share)
+      early = from.toward(leaving, share).toward(middle, share)
+      points.push(early.toward(middle.toward(arriving.toward(to, share), share), share))
+    }
+
+    from = to
+    leaving = to * 2.0 - arriving
+  }
+
+  points
+}

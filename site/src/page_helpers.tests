@@ -1,5 +1,6 @@
 import test_tabs { BrowserTab, becomes_true, css, open_tab, wait }
-import ./vector { Vector }
+import ./helpers { numbers }
+import ./vector { Bounds, Vector }
 
 // Where these points of the paper are within the stage, in pixels.
 pub fn pixels(tab: BrowserTab, points: [Vector]) -> List<Vector> {
@@ -95,4 +96,11 @@ pub fn open_on_dense_circle() -> BrowserTab {
 // What the Page panel shows as chosen, such as "Upright A4 10 mm".
 pub fn chosen_page(tab: BrowserTab) -> Text {
   tab.texts(css(`[aria-labelledby="page-title"] [aria-pressed="true"], #margin`)).join(" ")
+}
+
+pub fn rect_at(tab: BrowserTab, selector: Str) -> Bounds {
+  [x, y, width, height] = ["x", "y", "width", "height"].map(name => {
+    numbers(tab.attribute(css(selector), name) else panic("{selector} has {name}"))[0]
+  }) else panic("four numbers")
+  Bounds { low: Vector { x, y }, high: Vector { x: x + width, y: y + height } }
 }

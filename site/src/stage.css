@@ -29,6 +29,26 @@ svg {
   will-change: opacity;
 }
 
+/* The table is tinted round the page, so that the page alone has the paper's color. */
+.guides {
+  background: color-mix(in srgb, var(--plastic) 14%, transparent);
+}
+
+.guides rect {
+  vector-effect: non-scaling-stroke;
+}
+
+.page-edge {
+  fill: var(--paper);
+  stroke: color-mix(in srgb, var(--plastic) 70%, transparent);
+}
+
+.page-margin {
+  fill: none;
+  stroke: color-mix(in srgb, var(--plastic) 55%, transparent);
+  stroke-dasharray: 2 3;
+}
+
 .preview {
   stroke-opacity: 0.36;
   stroke-width: 1;

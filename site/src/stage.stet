@@ -5,10 +5,12 @@ import ./gears { RingGear, TightestSpot, WheelGear }
 import ./hand
 import ./journey { dry_laps }
 import ./lace { Inked, Laps }
+import ./layout
 import ./paths
+import ./placement { Placement }
 import ./rolling
 import ./studio
-import ./vector { Vector }
+import ./vector { Bounds, Vector }
 
 live paper = studio.sheet.paper
 
@@ -19,8 +21,8 @@ live pen_in_wheel = if rolling.is_rolling {
 }
 
 // The view draws back, a notch at a time, whenever something would run off its edge.
-live ink_reach = studio.sheet.reach()
-live reach = max(@ink_reach, bench.pattern?.wheel_bounds().reach() else 0.0)
+live sheet_reach = max(studio.sheet.reach(), layout.placement?.edge().reach() else 0.0)
+live reach = max(@sheet_reach, bench.pattern?.wheel_bounds().reach() else 0.0)
 live half_width = max(500.0, ((@reach + 20.0) / 50.0).ceil() * 50.0)
 live view_box = "{-@half_width} {-@half_width} {2.0 * @half_width} {2.0 * @half_width}"
 
@@ -45,6 +47,7 @@ pub view Stage() {
     on.pointerup={hand.lift(event.id)}
     on.pointercancel={hand.interrupt(event.id)}
   >
+    if layout.placement is some(placement) { <Guides placement={placement}/> }
     <svg class="ink" viewBox={@view_box}><Ink/></svg>
     <svg class="gears" viewBox={@view_box}>
       <RingGear shape={studio.sheet.shape} side={bench.side}/>
@@ -68,6 +71,17 @@ pub view Stage() {
       <p class="tip">"Drag anywhere here to draw a loop of your own"</p>
     }
   </div>
+}
+
+view Guides(placement: Placement) {
+  <svg class="guides" viewBox={@view_box}>
+    <Outline class="page-edge" bounds={placement.edge()}/>
+    <Outline class="page-margin" bounds={placement.within_margins()}/>
+  </svg>
+}
+
+view Outline(bounds: Bounds, ...rect) {
+  <rect x={bounds.low.x} y={bounds.low.y} width={bounds.size().x} height={bounds.size().y} .../>
 }
 
 // Every finished lap, and a faint preview of the next pass.

@@ -43,3 +43,30 @@ pub fn Bounds.widened(self, margin: F64) -> Bounds {
   corner = Vector { x: margin, y: margin }
   Bounds { low: @low - corner, high: @high + corner }
 }
+
+pub fn Bounds.between(one: Vector, other: Vector) -> Bounds {
+  Bounds {
+    low: Vector { x: min(one.x, other.x), y: min(one.y, other.y) },
+    high: Vector { x: max(one.x, other.x), y: max(one.y, other.y) },
+  }
+}
+
+pub fn Bounds.joined(self, other: Bounds) -> Bounds {
+  Bounds {
+    low: Vector { x: min(@low.x, other.low.x), y: min(@low.y, other.low.y) },
+    high: Vector { x: max(@high.x, other.high.x), y: max(@high.y, other.high.y) },
+  }
+}
+
+// The smallest rectangle that holds them all, if there are any.
+pub fn Bounds.around(parts: [Bounds]) -> Bounds? {
+  var all = try parts.first()
+  for part in parts { all = all.joined(part) }
+  all
+}
+
+pub fn Bounds.size(self) -> Vector { @high - @low }
+
+pub fn Bounds.holds(self, other: Bounds) -> Bool {
+  @low.x <= other.low.x and other.high.x <= @high.x and @low.y <= other.low.y and other.high.y <= @high.y
+}
