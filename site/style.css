@@ -120,7 +120,6 @@ main {
 .picture {
   display: block;
   width: 100%;
-  aspect-ratio: 1;
 }
 
 dialog > header {

@@ -4,6 +4,7 @@ import page
 import storage
 import widgets/toasts
 import ./downloads
+import ./picture { Print }
 import ./saved { SavedSheet }
 import ./sheet { Sheet }
 import ./shelf
@@ -42,8 +43,9 @@ fn is_listed(sheet: Sheet) -> Bool {
   @records.all.any((_, kept) => kept.sheet.is_same_as(saved))
 }
 
-pub fn keep(sheet: Sheet) {
-  thumbnail = await downloads.png(sheet, thumbnail_size)
+pub fn keep(print: Print) {
+  sheet = print.sheet
+  thumbnail = await downloads.png(print, thumbnail_size)
     else return toasts.show("This browser couldn't keep it. Try the SVG.", kind: :error)
   if is_listed(sheet) { return }
   kept = Kept { at: Clock.now(), sheet: SavedSheet.of(sheet), thumbnail }

@@ -40,6 +40,7 @@ li {
 }
 
 .tile {
+  position: relative;
   grid-column: 1 / -1;
   aspect-ratio: 1;
   padding: 0;
@@ -48,7 +49,11 @@ li {
   border-radius: 10px;
 }
 
+/* A page keeps its proportions within the square tile. */
 img {
-  display: block;
-  width: 100%;
+  position: absolute;
+  inset: 0;
+  max-width: 100%;
+  max-height: 100%;
+  margin: auto;
 }

@@ -2,6 +2,8 @@
 import json { Json }
 import ./vector { Vector }
 
+pub const mm_per_inch = 25.4
+
 pub table PageSize | label: Str | sides: (F64, F64)? {
   free             | "Free"     | none
   a6               | "A6"       | (105.0, 148.0)

@@ -5,6 +5,7 @@ import widgets/toasts
 import ./album
 import ./bench
 import ./downloads
+import ./picture { Print }
 import ./recent { Cleared, Entry }
 import ./saved { SavedSheet }
 import ./shelf
@@ -88,8 +89,8 @@ pub fn draw_thumbnails() {
     if @thumbnails.has(entry.id) { continue }
     _ = await Window.next_frame()
     await sleep(1ms)
-    png = await downloads.png(entry.sheet.restored() else continue, album.thumbnail_size)
-      else continue
+    print = Print.of(entry.sheet.restored() else continue)
+    png = await downloads.png(print, album.thumbnail_size) else continue
     @thumbnails[entry.id] = Files.from_bytes("lace.png", "image/png", png)
   }
 }

@@ -2,41 +2,56 @@
 import browser
 import widgets/toasts
 import ./pens { ink_opacity }
-import ./picture
-import ./sheet { Sheet }
+import ./picture { Print }
+import ./resolution { pixels_per_mm }
 
-const download_size = 2400
+// How many pixels square a Free sheet's PNG is.
+const free_size = 2400
 
-pub fn download_svg(sheet: Sheet) {
-  Files.download(File([picture.svg(sheet)], "lace.svg", type: "image/svg+xml"))
+pub fn download_svg(print: Print) {
+  Files.download(File([picture.svg(print)], "lace.svg", type: "image/svg+xml"))
 }
 
-pub fn download_png(sheet: Sheet) {
-  bytes = await png(sheet, download_size)
+pub fn download_png(print: Print) {
+  bytes = await full_size_png(print)
     else return toasts.show("This browser couldn't make the PNG. Try the SVG.", kind: :error)
   Files.download(Files.from_bytes("lace.png", "image/png", bytes))
 }
 
-// The picture at this many pixels square, or none if the browser can't make it.
-pub fn png(sheet: Sheet, size: Int) -> List<u8>? {
-  canvas = OffscreenCanvas(size, size)
-  paint(sheet, try canvas.get_context("2d"), size)
+fn full_size_png(print: Print) -> List<u8>? {
+  placement = print.placement else return await png(print, free_size)
+  resolution.marked(try await png_at_scale(print, pixels_per_mm / placement.units_per_mm))
+}
+
+// The picture with this many pixels on its longer side, or none if the browser can't make it.
+pub fn png(print: Print, size: Int) -> List<u8>? {
+  await png_at_scale(print, F64(size) / max(print.frame.size().x, print.frame.size().y))
+}
+
+fn png_at_scale(print: Print, pixels_per_unit: F64) -> List<u8>? {
+  exact = print.frame.size() * pixels_per_unit
+  (width, height) = (exact.x.round().to_int_clamped(), exact.y.round().to_int_clamped())
+  canvas = OffscreenCanvas(width, height)
+  brush = try canvas.get_context("2d")
+  brush.fill_style = print.sheet.paper.color
+  brush.fill_rect(0, 0, width, height)
+
+  // The sides were rounded to whole pixels, so the frame is centered between them.
+  brush.translate(F64(width) / 2.0, F64(height) / 2.0)
+  brush.scale(pixels_per_unit, pixels_per_unit)
+  brush.translate(-print.frame.middle().x, -print.frame.middle().y)
+  paint_lace(print, brush)
   blob = await canvas.convert_to_blob(type: "image/png") catch _ { return none }
   buffer = await blob.array_buffer() catch _ { return none }
   buffer.list()
 }
 
-fn paint(sheet: Sheet, brush: OffscreenCanvasRenderingContext2D, size: Int) {
-  claim stroke.calls.size == picture.layers(sheet).sum(layer => layer.laps.size)
+fn paint_lace(print: Print, brush: OffscreenCanvasRenderingContext2D) {
+  claim stroke.calls.size == picture.layers(print.sheet).sum(layer => layer.laps.size)
 
-  brush.fill_style = sheet.paper.color
-  brush.fill_rect(0, 0, size, size)
-
-  frame = picture.frame(sheet)
-  brush.scale(F64(size) / frame.size, F64(size) / frame.size)
-  brush.translate(-frame.left, -frame.top)
+  if print.has_round_corners() { brush.line_join = :round }
   brush.global_alpha = ink_opacity
-  layers = picture.layers(sheet)
+  layers = picture.layers(print.sheet)
   for done, layer in layers {
     invariant stroke.calls.size == layers[..done].sum(it => it.laps.size)
 

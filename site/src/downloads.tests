@@ -1,7 +1,7 @@
 import json
 import test_tabs { BrowserTab, becomes_true, css }
 import ./album { Kept }
-import ./helpers { numbers, traced }
+import ./helpers { attribute, numbers, traced }
 import ./page_helpers { open_on_circle, open_with_two_passes, roll_to_the_end }
 import ./png_helpers { Image }
 import ./vector { Vector }
@@ -15,10 +15,6 @@ fn download_both(tab: BrowserTab) -> (Text, Image) {
   expect becomes_true(20s, () => tab.downloads().size == 2)
   files = tab.downloads()
   (files[0].text(), png_helpers.decode(files[1].body))
-}
-
-fn attribute(tag: Str, name: Str) -> Text {
-  (tag.cut_text(" {name}=\"").1 else panic("the tag has {name}")).cut('"').0
 }
 
 // A color as red, green and blue, each from 0 to 255.
@@ -39,17 +35,17 @@ fn Color.matches(self, pixel: [u8]) -> Bool {
 }
 
 // How far the line is from the middle of each pixel that's near it.
-fn distances(line: [Vector], reach: F64, size: Int) -> Map<Int, F64> {
+fn distances(line: [Vector], reach: F64, image: Image) -> Map<Int, F64> {
   var nearest = Map<Int, F64>()
   span = reach.ceil().to_int_clamped()
   for point in line {
     (column, row) = (point.x.to_int_clamped(), point.y.to_int_clamped())
-    expect span <= column < size - span and span <= row < size - span
+    expect span <= column < image.width - span and span <= row < image.height - span
     for y in row - span..=row + span {
       for x in column - span..=column + span {
         distance = point.distance_to(Vector { x: F64(x) + 0.5, y: F64(y) + 0.5 })
         if distance >= reach { continue }
-        edit least = nearest.get_or_insert(y * size + x, distance)
+        edit least = nearest.get_or_insert(y * image.width + x, distance)
         least = min(least, distance)
       }
     }
@@ -63,11 +59,14 @@ const fringe = 1.0
 
 // Paints an SVG in the plainest way, from its text alone. It gives the paper's color, and that of
 // each pixel that a line touches, or none where that's up to the browser's antialiasing.
-fn painted(svg: Str, size: Int) -> (Color, Map<Int, Color?>) {
+fn painted(svg: Str, image: Image) -> (Color, Map<Int, Color?>) {
   tags = svg.lines()
-  [left, top, width, _] = numbers(attribute(tags[0], "viewBox")) else panic("a viewBox")
-  (corner, scale) = (Vector { x: left, y: top }, F64(size) / width)
-  expect tags[1].starts_with("<rect x=\"{left}\" y=\"{top}\" width=\"{width}\" height=\"{width}\"")
+  [left, top, width, height] = numbers(attribute(tags[0], "viewBox")) else panic("a viewBox")
+  scale = F64(max(image.width, image.height)) / max(width, height)
+  shown = Vector { x: F64(image.width), y: F64(image.height) } / scale
+  expect shown.distance_to(Vector { x: width, y: height }) * scale < 1.0
+  corner = Vector { x: left + width / 2.0, y: top + height / 2.0 } - shown / 2.0
+  expect tags[1].starts_with("<rect x=\"{left}\" y=\"{top}\" width=\"{width}\" height=\"{height}\"")
   paper = Color.read(attribute(tags[1], "fill"))
 
   var pixels = Map<Int, Color?>(), group: Text = ""
@@ -78,8 +77,8 @@ fn painted(svg: Str, size: Int) -> (Color, Map<Int, Color?>) {
     opacity = numbers(attribute(group, "stroke-opacity"))[0]
     half = numbers(attribute(group, "stroke-width"))[0] * scale / 2.0
     line = traced(attribute(tag, "d"), corner, scale)
-    ends = distances([line[0], line[line.size - 1]], half + 2.0 * fringe, size)
-    for index, distance in distances(line, half + fringe, size) {
+    ends = distances([line[0], line[line.size - 1]], half + 2.0 * fringe, image)
+    for index, distance in distances(line, half + fringe, image) {
       edit pixel = pixels.get_or_insert(index, paper)
       is_covered = distance <= half - fringe and not ends.has(index)
       pixel = if is_covered { pixel.map(under => under + (ink - under) * opacity) } else { none }
@@ -106,15 +105,16 @@ test "the PNG shows the same picture as the SVG, pixel for pixel" {
   }
 
   tab.click("Hide pass 2")
+  tab.click(each("Free", "A6"))
   (svg, image) = download_both(tab)
-  (paper, inked) = painted(svg, image.size)
+  (paper, inked) = painted(svg, image)
   expect inked.count((_, color) => color is not none) > 20_000
 
   var wrong = List<(Int, Int)>()
-  for index in 0..image.size * image.size {
+  for index in 0..image.width * image.height {
     expected = (inked.get(index) else some(paper)) else continue
     if not expected.matches(image.pixel(index)) {
-      wrong.push((index % image.size, index / image.size))
+      wrong.push((index % image.width, index / image.width))
     }
   }
 
@@ -127,7 +127,10 @@ test "the PNG's commonest colors are the paper's and the two inks'" {
   (_, image) = download_both(open_with_two_passes())
   expect image.pixel(0) == [0x12, 0x17, 0x2b, 255]
   var counts = Map<List<u8>, Int>()
-  for index in 0..image.size * image.size by 7 { counts.get_or_insert(image.pixel(index), 0) += 1 }
+  for index in 0..image.width * image.height by 7 {
+    counts.get_or_insert(image.pixel(index), 0) += 1
+  }
+
   commonest = counts.keys().sorted_by(color => -counts[color])
   expect Color.read("#12172b").matches(commonest[0])
   expect Color { red: 90.0, green: 148.6, blue: 212.6 }.matches(commonest[1])
@@ -139,6 +142,8 @@ test "the album keeps a thumbnail with ink where the SVG has it, and nowhere els
   set_time_limit(180s)
   tab = open_with_two_passes()
   tab.click("Hide pass 1")
+  (page, width) = each(("Free", 320), ("A4", 226))
+  tab.click(page)
   tab.click("Save")
   tab.click("Download SVG")
   tab.click("Keep in album")
@@ -148,10 +153,10 @@ test "the album keeps a thumbnail with ink where the SVG has it, and nowhere els
   id = tab.attribute(css(".album li"), "data-id") else panic("one tile")
   record = tab.stored_file("album/{id}") else panic("it's stored")
   image = png_helpers.decode(json.decode<Kept>(record.text()).thumbnail)
-  (paper, near_ink) = painted(tab.downloads()[0].text(), image.size)
+  (paper, near_ink) = painted(tab.downloads()[0].text(), image)
   inked = List
-    .filled_by(image.size * image.size, index => index)
+    .filled_by(image.width * image.height, index => index)
     .filter(index => not paper.matches(image.pixel(index)))
-  expect image.size == 320 and inked.all(index => near_ink.has(index))
+  expect (image.width, image.height) == (width, 320) and inked.all(index => near_ink.has(index))
   expect 2 * inked.size > near_ink.size
 }

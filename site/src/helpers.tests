@@ -93,3 +93,7 @@ pub fn traced(path: Str, corner: Vector, scale: F64) -> List<Vector> {
 
   points
 }
+
+pub fn attribute(tag: Str, name: Str) -> Text {
+  (tag.cut_text(" {name}=\"").1 else panic("the tag has {name}")).cut('"').0
+}

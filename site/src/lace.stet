@@ -2,8 +2,7 @@
 import ./paths
 import ./pattern { Pattern }
 import ./pens { Paper, Pen, ink_opacity }
-import ./picture
-import ./sheet { Sheet }
+import ./picture { Print }
 
 // Whatever paths are put in here are drawn with this pen.
 pub view Inked(pen: Pen, paper: Paper, children: view(), ...g) {
@@ -25,10 +24,13 @@ pub view Laps(pattern: Pattern, count: Int? = none) {
   for index, path in @laps[..count else @laps.size] key index { <path d={path}/> }
 }
 
-pub view Picture(sheet: Sheet) {
+pub view Picture(print: Print) {
+  sheet = print.sheet
+
   <svg
     class="picture"
-    viewBox={picture.frame(sheet).view_box()}
+    viewBox={print.view_box()}
+    stroke-linejoin={if print.has_round_corners() { "round" }}
     style.background-color={sheet.paper.color}
     role="img"
     aria-label="Lace in {sheet.visible().size.with_noun("pass", "passes")}"

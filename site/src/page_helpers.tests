@@ -102,5 +102,6 @@ pub fn rect_at(tab: BrowserTab, selector: Str) -> Bounds {
   [x, y, width, height] = ["x", "y", "width", "height"].map(name => {
     numbers(tab.attribute(css(selector), name) else panic("{selector} has {name}"))[0]
   }) else panic("four numbers")
+
   Bounds { low: Vector { x, y }, high: Vector { x: x + width, y: y + height } }
 }

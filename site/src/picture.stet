@@ -1,15 +1,23 @@
 // A sheet as a finished picture, which has its ink and paper but no gears.
 import markup
+import ./footprint { Footprint }
 import ./paths
 import ./pens { Paper, ink_opacity }
+import ./placement { Placement }
 import ./sheet { Pass, Sheet }
 import ./vector { Bounds, Vector }
 
-// A square part of the paper.
-pub data Frame { left: F64, top: F64, size: F64 }
+// The frame is the part of the paper that a picture shows. On Free there's no placement.
+pub data Print { sheet: Sheet, placement: Placement?, frame: Bounds }
+
+pub fn Print.of(sheet: Sheet) -> Print {
+  format = sheet.card.format() else return Print { sheet, placement: none, frame: square(sheet) }
+  placement = Placement.of(sheet, Footprint.of(sheet.visible()), format)
+  Print { sheet, placement, frame: placement.edge() }
+}
 
 // It holds all the visible ink, with a margin.
-pub fn frame(sheet: Sheet) -> Frame {
+fn square(sheet: Sheet) -> Bounds {
   corners = sheet.visible().flat_map(pass => {
     bounds = pass.pattern.ink_bounds()
     [bounds.low, bounds.high]
@@ -18,10 +26,19 @@ pub fn frame(sheet: Sheet) -> Frame {
   ink = Bounds.of(corners)
   size = (1.14 * max(ink.high.x - ink.low.x, ink.high.y - ink.low.y)).ceil()
   corner = ink.middle() - Vector { x: size, y: size } / 2.0
-  Frame { left: corner.x.round(), top: corner.y.round(), size }
+  low = Vector { x: corner.x.round(), y: corner.y.round() }
+  Bounds { low, high: low + Vector { x: size, y: size } }
 }
 
-pub fn Frame.view_box(self) -> Text { "{@left} {@top} {@size} {@size}" }
+// The frame's left, top, width and height, as they're written.
+fn Print.numbers(self) -> List<F64> {
+  [@frame.low.x, @frame.low.y, @frame.size().x, @frame.size().y].map(it => it.round_to(4))
+}
+
+pub fn Print.view_box(self) -> Text { @numbers().map(number => "{number}").join(" ") }
+
+// A mitered corner can stick out far past the nib, which on a page could take it into the margin.
+pub fn Print.has_round_corners(self) -> Bool { @placement is not none }
 
 // One pass as a picture has it. The SVG and the PNG are both made from these.
 pub data Layer { color: Literal, width: F64, laps: List<Text> }
@@ -46,17 +63,30 @@ spec fn Layer.draws(self, pass: Pass, paper: Paper) -> Bool {
     and @width == pass.pen.nib.width
 }
 
-pub fn svg(sheet: Sheet) -> Text {
-  claim svg_path.calls.size == layers(sheet).sum(layer => layer.laps.size)
+pub fn svg(print: Print) -> Text {
+  claim svg_path.calls.size == layers(print.sheet).sum(layer => layer.laps.size)
 
-  square = frame(sheet)
-  passes = layers(sheet).map(layer => svg_group(layer))
+  (width, height) = if print.placement?.format is some(format) {
+    ("{format.width}mm", "{format.height}mm")
+  } else {
+    ("1000", "1000")
+  }
+
+  corners: Text? = if print.has_round_corners() { "round" } else { none }
+  passes = layers(print.sheet).map(layer => svg_group(layer))
   picture: Html = """
-    <svg xmlns="http://www.w3.org/2000/svg" viewBox="{square.view_box()}" width="1000" height="1000">
-    <rect x="{square.left}" y="{square.top}" width="{square.size}" height="{square.size}" fill="{sheet.paper.color}"/>
-    {passes}</svg>
+    <svg xmlns="http://www.w3.org/2000/svg" viewBox="{print.view_box()}" width="{width}" height="{height}" stroke-linejoin="{corners}">
+    {svg_paper(print)}{passes}</svg>
     """
   picture.xml()
+}
+
+fn svg_paper(print: Print) -> Html {
+  [left, top, width, height] = print.numbers() else panic("a frame has four numbers")
+  """
+    <rect x="{left}" y="{top}" width="{width}" height="{height}" fill="{print.sheet.paper.color}"/>
+
+    """
 }
 
 fn svg_group(layer: Layer) -> Html {

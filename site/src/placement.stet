@@ -1,5 +1,7 @@
 // Where a page lies on the paper. The lace stays as it is, and the page is sized to suit it.
 import ./card { Format }
+import ./footprint { Footprint }
+import ./sheet { Sheet }
 import ./vector { Bounds, Vector }
 
 // The ink stops this many millimetres short of the margin, so that the soft edge of a line in the
@@ -8,8 +10,13 @@ const spare = 0.1
 
 pub data Placement { format: Format, middle: Vector, units_per_mm: F64 }
 
+// With no visible ink, the page is fitted round the ring.
+pub fn Placement.of(sheet: Sheet, ink: Footprint?, format: Format) -> Placement {
+  Placement.around(ink?.bounds else Bounds.of(sheet.shape.ring.points()), format)
+}
+
 // The page on which this ink is centered, and as large as the margins allow.
-pub fn Placement.around(ink: Bounds, format: Format) -> Placement {
+fn Placement.around(ink: Bounds, format: Format) -> Placement {
   room = format.room()
   Placement {
     format,

@@ -1,13 +1,13 @@
 // Reads the PNG that the page downloads. It only knows what a canvas writes, which is 8 bits for
 // each of red, green, blue and alpha, with no interlacing.
 
-pub data Image { size: Size, bytes: List<u8> }
+pub data Image { width: Size, height: Size, bytes: List<u8> }
 
 pub fn Image.pixel(self, index: Size) -> [u8] { @bytes[4 * index..4 * index + 4] }
 
 pub fn decode(png: [u8]) -> Image {
-  size = number_at(png, 16)
-  expect png[1..4] == "PNG".bytes and number_at(png, 20) == size and png[24..29] == [8, 6, 0, 0, 0]
+  (width, height) = (number_at(png, 16), number_at(png, 20))
+  expect png[1..4] == "PNG".bytes and png[24..29] == [8, 6, 0, 0, 0]
   var packed = List<u8>(), at = 8
   while at < png.size {
     length = number_at(png, at)
@@ -15,16 +15,15 @@ pub fn decode(png: [u8]) -> Image {
     at += length + 12
   }
 
-  Image { size, bytes: unfiltered(inflated(packed[2..]), size) }
+  Image { width, height, bytes: unfiltered(inflated(packed[2..]), 4 * width, height) }
 }
 
 fn number_at(bytes: [u8], at: Int) -> Int { bytes.be32(at) else panic("the PNG is cut short") }
 
 // Each row begins by saying how its bytes were guessed from their neighbors.
-fn unfiltered(rows: [u8], size: Size) -> List<u8> {
-  width = 4 * size
-  var bytes = List.filled(width * size, u8(0))
-  for y in 0..size {
+fn unfiltered(rows: [u8], width: Size, height: Size) -> List<u8> {
+  var bytes = List.filled(width * height, u8(0))
+  for y in 0..height {
     filter = rows[y * (width + 1)]
     for x in 0..width {
       at = y * width + x

@@ -3,6 +3,12 @@
   max-width: none;
 }
 
+/* An upright page is narrowed, so that it's no taller than a square. */
+.mount {
+  width: calc(100% * min(1, var(--proportions)));
+  margin-inline: auto;
+}
+
 .print {
   overflow: hidden;
   border-radius: 10px;

@@ -5,9 +5,11 @@ import widgets/dialog
 import ./album
 import ./downloads { download_png, download_svg }
 import ./lace { Picture }
+import ./picture { Print }
 import ./sheet { Sheet }
 
 pub view SaveDialog(sheet: Sheet, on.close) {
+  live print = Print.of(sheet)
   live is_kept = album.has(sheet)
 
   <dialog.Dialog class="saving" aria-labelledby="save-title" on.close={on.close()}>
@@ -17,21 +19,23 @@ pub view SaveDialog(sheet: Sheet, on.close) {
         <Icon name={icons.x}/>
       </button>
     </header>
-    <Zoomable class="print" label="Your lace" wheel_zooms={true}>
-      <Picture sheet={sheet}/>
-    </Zoomable>
+    <div class="mount" style.--proportions={@print.frame.size().x / @print.frame.size().y}>
+      <Zoomable class="print" label="Your lace" wheel_zooms={true}>
+        <Picture print={@print}/>
+      </Zoomable>
+    </div>
     <footer>
-      <button disabled={@is_kept} on.click={await album.keep(sheet)}>
+      <button disabled={@is_kept} on.click={await album.keep(@print)}>
         if @is_kept {
           <Icon name={icons.check}/>"Kept"
         } else {
           <Icon name={icons.images}/>"Keep in album"
         }
       </button>
-      <button on.click={download_svg(sheet)}>
+      <button on.click={download_svg(@print)}>
         <Icon name={icons.spline}/>"Download SVG"
       </button>
-      <button class="primary" on.click={await download_png(sheet)}>
+      <button class="primary" on.click={await download_png(@print)}>
         <Icon name={icons.download}/>"Download PNG"
       </button>
     </footer>

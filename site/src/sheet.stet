@@ -48,7 +48,12 @@ pub data Pass { key id: Int, pattern: Pattern, pen: Pen, is_hidden: Bool = false
 pub const most_passes = 16
 
 // The passes are in the order that they're drawn, so the last is on top.
-pub type Sheet { pub shape: Loop, pub paper: Paper, pub card: Card, pub readonly passes: List<Pass> }
+pub type Sheet {
+  pub shape: Loop,
+  pub paper: Paper,
+  pub card: Card,
+  pub readonly passes: List<Pass>,
+}
   claim @passes.size <= 16
 
   // A pass is found by its id, so nothing that's done to one reaches another.

@@ -68,5 +68,8 @@ pub fn Bounds.around(parts: [Bounds]) -> Bounds? {
 pub fn Bounds.size(self) -> Vector { @high - @low }
 
 pub fn Bounds.holds(self, other: Bounds) -> Bool {
-  @low.x <= other.low.x and other.high.x <= @high.x and @low.y <= other.low.y and other.high.y <= @high.y
+  @low.x <= other.low.x
+    and other.high.x <= @high.x
+    and @low.y <= other.low.y
+    and other.high.y <= @high.y
 }

@@ -1,0 +1,80 @@
+import crc
+import test_tabs { css }
+import ./example
+import ./helpers { attribute }
+import ./page_helpers { chosen_page, open_on_circle, open_on_dense_circle, roll_wheel }
+import ./print_helpers { download_png, download_svg, expect_ink, ink_of }
+
+// The version before pages gave these figures.
+test "a Free sheet's SVG is what it was, byte for byte" {
+  text = svg(Print.of(example.sheet()))
+  expect (text.size, crc.crc32(0, text)) == (787_022, 1_431_854_380)
+}
+
+test "the dense circle fills the width of A4, at its true size" with test_tabs {
+  tab = open_on_dense_circle()
+  tab.click("A4")
+  text = download_svg(tab)
+  expect text.lines()[0].contains(`width="210mm" height="297mm" stroke-linejoin="round"`)
+  expect text.lines().count(line => line.starts_with("<path")) == 31
+  expect_ink(ink_of(text)[0], (10.0, 200.0), (53.5, 243.5))
+}
+
+test "a page's PNG has 300 pixels to the inch, and says so" with test_tabs {
+  set_time_limit(120s)
+  tab = open_on_dense_circle()
+  for (page, orientation, width, height, true_size) in [
+    ("A4", "Upright", 2480, 3508, `width="210mm" height="297mm"`),
+    ("A6", "Upright", 1240, 1748, `width="105mm" height="148mm"`),
+    ("5 × 7 in", "Upright", 1500, 2100, `width="127mm" height="177.8mm"`),
+    ("Letter", "Sideways", 3300, 2550, `width="279.4mm" height="215.9mm"`),
+  ] {
+    tab.click(page)
+    tab.click(orientation)
+    png = download_png(tab)
+    expect png.be32(16) == u32(width) and png.be32(20) == u32(height)
+    expect png[37..41] == "pHYs".bytes and png.be32(41) == 11_811 and png.be32(45) == 11_811
+    expect download_svg(tab).contains(true_size)
+  }
+
+  tab.click("Free")
+  expect download_png(tab)[37..41] != "pHYs".bytes
+}
+
+test "three points are fitted by their own ink, at each margin" with test_tabs {
+  tab = open_on_circle()
+  roll_wheel(tab, 52, 100)
+  tab.click("A6")
+  tab.click("Sideways")
+  expect_ink(ink_of(download_svg(tab))[0], (25.0, 123.0), (10.0, 95.0))
+  for margin in ["15", "20", "25"] { tab.type("Margin", margin) }
+  expect_ink(ink_of(download_svg(tab))[0], (42.3, 105.7), (25.0, 80.0))
+  tab.click("Undo")
+  expect chosen_page(tab) == "Sideways A6 10 mm"
+}
+
+test "passes are scaled together, and a hidden one doesn't count" with test_tabs {
+  tab = open_on_dense_circle()
+  tab.click("A4")
+  tab.click("Outside")
+  tab.click("Bold")
+  roll_wheel(tab, 32, 88)
+  [first, second] = ink_of(download_svg(tab)) else panic("two passes")
+  expect_ink(second, (10.0, 200.0), (53.5, 243.5))
+  expect_ink(first, (38.1, 171.9), (81.6, 215.4))
+  tab.click("Hide pass 2")
+  expect_ink(ink_of(download_svg(tab))[0], (10.0, 200.0), (53.5, 243.5))
+}
+
+test "the close look has the page's proportions, and no guides" with test_tabs {
+  tab = open_on_dense_circle()
+  tab.click("A6")
+  (orientation, proportions) = each(("Upright", 105.0 / 148.0), ("Sideways", 148.0 / 105.0))
+  tab.click(orientation)
+  view_box = attribute(download_svg(tab), "viewBox")
+  tab.click("Save")
+  expect tab.attribute(css(".picture"), "viewBox") == view_box
+  expect tab.count(css(".picture rect")) == 0
+  box = tab.bounding_box(css(".picture"))
+  expect (box.width / box.height).is_near(proportions, 0.01) and box.y + box.height < 800.0
+}
