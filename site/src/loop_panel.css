@@ -1,19 +1,20 @@
 .shapes {
   display: grid;
-  grid-template-columns: repeat(6, 1fr);
-  gap: 5px;
+  grid-template-columns: repeat(8, 1fr);
+  gap: 3px;
 }
 
 .shapes button {
   min-width: 0;
   height: auto;
-  padding: 5px;
+  padding: 7px 4px;
 }
 
 .shapes svg {
   width: 100%;
   max-width: 34px;
   height: auto;
+  overflow: visible;
   fill: none;
   stroke: currentColor;
   stroke-width: 44;

@@ -5,6 +5,8 @@ import ./shapes { Shape }
 import ./studio
 
 pub view LoopPanel() {
+  live format = studio.sheet.card.format()
+
   <section class="panel" aria-labelledby="loop-title">
     <header>
       <h2 id="loop-title">"Loop"</h2>
@@ -16,10 +18,10 @@ pub view LoopPanel() {
         <button
           aria-label={shape.label}
           data-tip={shape.label}
-          on.click={studio.borrow(shape.sketch())}
+          on.click={studio.borrow(shape.sketch(format: @format))}
         >
           <svg viewBox="-400 -400 800 800" aria-hidden="true">
-            <path d={paths.closed_curve(shape.sketch())}/>
+            <path d={paths.closed_curve(shape.sketch(format: @format))}/>
           </svg>
         </button>
       }
