@@ -12,6 +12,7 @@ import ./studio
 import ./toolbar { Toolbar }
 import ./transport { Transport }
 import ./wheel_panel { WheelPanel }
+import ./words_panel { WordsPanel }
 
 // No button, now or later, can clear or replace the sheet without going by Recently cleared.
 claim before studio.clear() { cleared.set_aside called }
@@ -29,7 +30,7 @@ view Page() {
     <main>
       <div class="easel"><Stage/><Transport/></div>
       <div class="controls before"><LoopPanel/><WheelPanel/><PagePanel/></div>
-      <div class="controls after"><PenPanel/><PassList/></div>
+      <div class="controls after"><PenPanel/><PassList/><WordsPanel/></div>
     </main>
     <toasts.ToastList/>
     <tooltips.Tooltips/>

@@ -1,5 +1,8 @@
-// What makes a sheet a card: the page that it's printed on. Lengths here are in millimetres.
+// What makes a sheet a card: the page that it's printed on, and its words. Lengths here are in
+// millimetres.
 import json { Json }
+import unicode
+import ./pens { Ink }
 import ./vector { Vector }
 
 pub const mm_per_inch = 25.4
@@ -19,11 +22,24 @@ pub table Orientation | label: Str {
 
 pub type Margin = Int where 5 <= it <= 25
 
+pub const most_lines = 5
+pub const longest_line = 40
+
+pub type Words = Text where is_short_enough(it)
+
+// A character is what a reader would count as one, such as an emoji or a letter with its accents.
+fn is_short_enough(text: Str) -> Bool {
+  lines = text.split('\n').list()
+  lines.size <= most_lines and lines.all(line => unicode.grapheme_count(line) <= longest_line)
+}
+
 // On Free the rest is remembered, for when there's a page again.
 pub data Card is Json {
   size: PageSize = :free,
   orientation: Orientation = :upright,
   margin: Margin = 10,
+  words: Words = "",
+  ink: Ink = :silver,
 }
 
 pub data Format { width: F64, height: F64, margin: F64 }

@@ -11,7 +11,14 @@ fn with_three_rings() -> Sheet {
   sheet.set_hidden(2, true)
   sheet.shape = Loop.cut(Shape.star.sketch(), 40)
   sheet.paper = :cream
-  sheet.card = Card { size: :letter, orientation: :sideways, margin: 25 }
+  sheet.card = Card {
+    size: :letter,
+    orientation: :sideways,
+    margin: 25,
+    words: " \"Hi\"\n\n🎂",
+    ink: :rose,
+  }
+
   sheet
 }
 

@@ -2,7 +2,7 @@
 import storage
 import extra/undo { History }
 import widgets/toasts
-import ./card { Card, Margin, Orientation, PageSize }
+import ./card { Card, Margin, Orientation, PageSize, Words }
 import ./cutter { Flaw, Smoothing }
 import ./example
 import ./motion
@@ -29,7 +29,7 @@ pub var sheet = stored_sheet()
 var history = History<Sheet>.new(max_steps: 200)
 
 // However many changes come in a row from one of these controls, they're undone as one.
-type Control = smoothing | margin
+type Control = smoothing | margin | words
 
 var last_control: Control? = none
 
@@ -107,6 +107,8 @@ pub fn set_smoothing(smoothing: Smoothing) {
 pub fn set_page_size(size: PageSize) { set_card(Card { ..@sheet.card, size }) }
 pub fn set_orientation(orientation: Orientation) { set_card(Card { ..@sheet.card, orientation }) }
 pub fn set_margin(margin: Margin) { set_card(Card { ..@sheet.card, margin }, control: :margin) }
+pub fn set_words(words: Words) { set_card(Card { ..@sheet.card, words }, control: :words) }
+pub fn set_words_ink(ink: Ink) { set_card(Card { ..@sheet.card, ink }) }
 
 // No ring or pass changes, so a pass that's rolling goes on.
 fn set_card(card: Card, control: Control? = none) {

@@ -1,0 +1,55 @@
+// The controls for the words in the middle of the page.
+import widgets/shortcuts
+import ./card { Words, longest_line, most_lines }
+import ./pens { Ink }
+import ./studio
+
+pub view WordsPanel() {
+  var was_refused = false
+
+  // As plain text, so that the field's handler also hears of text that's too long.
+  live typed: Text = studio.sheet.card.words
+
+  fn type_words(text: Str) {
+    words = Words.of(text)
+    @was_refused = words is none
+    studio.set_words(words else return)
+  }
+
+  // The field's own Undo would know nothing of the sheet's.
+  fn undo_in_field(key: KeyEvent) {
+    match shortcuts.keys_of(key) else return {
+      "mod+z" => studio.undo()
+      "mod+shift+z" => studio.redo()
+      else => return
+    }
+
+    key.prevent_default()
+  }
+
+  <section class="panel" aria-labelledby="words-title">
+    <header>
+      <h2 id="words-title">"Words"</h2>
+      <select
+        aria-label="Ink of the words"
+        value={studio.sheet.card.ink}
+        on.change={studio.set_words_ink(value)}
+      >
+        for ink in Ink.all { <option value={ink.name}>{ink.label}</option> }
+      </select>
+    </header>
+    <textarea
+      aria-label="Words"
+      aria-describedby="words-limit"
+      rows="2"
+      value={@typed}
+      on.input={type_words(value)}
+      on.keydown={undo_in_field(event)}
+      on.blur={@was_refused = false}
+    ></textarea>
+    <p id="words-limit" class="hint" class.refused={@was_refused} role="status">
+      if @was_refused { "That's too much. " }
+      "Up to {most_lines} lines of {longest_line} characters."
+    </p>
+  </section>
+}
