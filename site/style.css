@@ -58,7 +58,13 @@ main {
   gap: 12px;
 }
 
-.easel { grid-area: easel }
+/* The paper stays in sight while a long column of controls scrolls past it. */
+.easel {
+  position: sticky;
+  top: 12px;
+  grid-area: easel;
+}
+
 .before { grid-area: before }
 .after { grid-area: after }
 
@@ -143,11 +149,6 @@ dialog h2 {
   main {
     grid-template: "easel before" auto "easel after" 1fr / var(--easel) 296px;
     gap: 12px 18px;
-  }
-
-  .easel {
-    position: sticky;
-    top: 12px;
   }
 }
 

@@ -40,3 +40,11 @@ pub fn Curve.bounds(self) -> Bounds {
   (first, second) = @halves()
   first.bounds().joined(second.bounds())
 }
+
+pub fn Curve.comes_within(self, distance: F64, box: Bounds) -> Bool {
+  hull = @hull()
+  if hull.distance_to(box) >= distance { return false }
+  if hull.size().length() <= tolerance { return true }
+  (first, second) = @halves()
+  first.comes_within(distance, box) or second.comes_within(distance, box)
+}

@@ -21,6 +21,15 @@ pub fn Footprint.of(passes: [Pass]) -> Footprint? {
   Footprint { bounds: try Bounds.around(stretches.map(stretch => stretch.bounds)), stretches }
 }
 
+// Whether any ink is nearer to the box than this, or in it.
+pub fn Footprint.comes_within(self, distance: F64, box: Bounds) -> Bool {
+  @stretches.any(stretch => {
+    stretch.bounds.distance_to(box) < distance
+      and curves(stretch.pattern, stretch.from)
+        .any(it => it.comes_within(distance + stretch.reach, box))
+  })
+}
+
 fn stretches_of(pass: Pass) -> List<Stretch> {
   reach = pass.pen.nib.width / 2.0 + rounding
   List.filled_by(pass.pattern.gearing().steps() / stretch_steps, index => {

@@ -34,4 +34,29 @@ test "the bounds hold all the ink that's written, with next to nothing to spare"
   expect bounds.holds(ink) and ink.widened(0.06).holds(bounds)
 }
 
+test "ink is found near a box just when the written line comes that near" {
+  pass = awkward_pass()
+  footprint = Footprint.of([pass]) else panic("there's ink")
+  points = written(pass)
+  for (x, y, half_width, half_height) in [
+    (0.0, 0.0, 4.0, 2.0), (0.0, 20.0, 30.0, 9.0), (-600.0, 500.0, 5.0, 5.0),
+    (0.0, 0.0, 900.0, 900.0),
+  ] {
+    nearest = points
+        .map(
+          point => Vector {
+            x: max(0.0, (point.x - x).abs() - half_width),
+            y: max(0.0, (point.y - y).abs() - half_height),
+          }.length()
+        )
+        .min()
+      else panic("there's a line")
+    gap = nearest - pass.pen.nib.width / 2.0
+    half = Vector { x: half_width, y: half_height }
+    box = Bounds { low: Vector { x, y } - half, high: Vector { x, y } + half }
+    expect footprint.comes_within(max(gap, 0.001), box)
+    expect gap < 0.1 or not footprint.comes_within(gap - 0.1, box)
+  }
+}
+
 expect Footprint.of([]) is none

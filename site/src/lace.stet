@@ -1,4 +1,6 @@
 // The drawing of a pattern in ink.
+import ./block { face }
+import ./lettering { Lettering }
 import ./paths
 import ./pattern { Pattern }
 import ./pens { Paper, Pen, ink_opacity }
@@ -22,6 +24,27 @@ pub view Laps(pattern: Pattern, count: Int? = none) {
   live laps = paths.laps(pattern)
 
   for index, path in @laps[..count else @laps.size] key index { <path d={path}/> }
+}
+
+pub view SetWords(lettering: Lettering, color: Literal) {
+  <g
+    class="words"
+    transform={lettering.transform()}
+    fill={color}
+    font-family={face}
+    font-size={lettering.size}
+    text-anchor="middle"
+  >
+    for index, line in lettering.block.lines key index {
+      <text
+        y={lettering.in_points(line.baseline)}
+        textLength={lettering.in_points(line.width)}
+        lengthAdjust="spacingAndGlyphs"
+      >
+        {line.text}
+      </text>
+    }
+  </g>
 }
 
 pub view Picture(print: Print) {

@@ -105,3 +105,15 @@ pub fn rect_at(tab: BrowserTab, selector: Str) -> Bounds {
 
   Bounds { low: Vector { x, y }, high: Vector { x: x + width, y: y + height } }
 }
+
+pub const no_room = "There's no room for the words, so they're left out."
+
+pub fn words_outcome(tab: BrowserTab) -> Text { tab.texts(css("#words-outcome")).join("") }
+
+// The second card of the ticket's fifth case.
+pub fn open_on_tea_card() -> BrowserTab {
+  tab = open_on_dense_circle()
+  tab.click("A6")
+  tab.type("Words", "Tea & <cake>\nFrom all of us")
+  tab
+}

@@ -130,6 +130,8 @@ pub fn Sheet.ends_with(self, pattern: Pattern, pen: Pen) -> Bool {
 
 pub fn Sheet.visible(self) -> List<Pass> { @passes.filter(pass => not pass.is_hidden) }
 
+pub fn Sheet.words_color(self) -> Literal { @card.ink.on(@paper) }
+
 pub fn Sheet.shows(self, pattern: Pattern) -> Bool {
   @visible().any(pass => pass.pattern == pattern)
 }

@@ -55,6 +55,7 @@ svg {
 }
 
 .drawing .ink,
+.drawing .lettering,
 .drawing .wet {
   opacity: 0.3;
 }

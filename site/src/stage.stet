@@ -4,7 +4,7 @@ import ./bench
 import ./gears { RingGear, TightestSpot, WheelGear }
 import ./hand
 import ./journey { dry_laps }
-import ./lace { Inked, Laps }
+import ./lace { Inked, Laps, SetWords }
 import ./layout
 import ./paths
 import ./placement { Placement }
@@ -49,6 +49,11 @@ pub view Stage() {
   >
     if layout.placement is some(placement) { <Guides placement={placement}/> }
     <svg class="ink" viewBox={@view_box}><Ink/></svg>
+    if layout.lettering is some(lettering) {
+      <svg class="lettering" viewBox={@view_box}>
+        <SetWords lettering={lettering} color={studio.sheet.words_color()}/>
+      </svg>
+    }
     <svg class="gears" viewBox={@view_box}>
       <RingGear shape={studio.sheet.shape} side={bench.side}/>
       <TightestSpot ring={studio.ring} side={bench.side}/>

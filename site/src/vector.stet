@@ -73,3 +73,11 @@ pub fn Bounds.holds(self, other: Bounds) -> Bool {
     and @low.y <= other.low.y
     and other.high.y <= @high.y
 }
+
+// The shortest way from one rectangle to the other, which is 0 if they overlap.
+pub fn Bounds.distance_to(self, other: Bounds) -> F64 {
+  Vector {
+    x: max(0.0, max(other.low.x - @high.x, @low.x - other.high.x)),
+    y: max(0.0, max(other.low.y - @high.y, @low.y - other.high.y)),
+  }.length()
+}

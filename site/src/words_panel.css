@@ -12,3 +12,8 @@ textarea {
   color: var(--foreground);
   font-weight: 600;
 }
+
+#words-outcome {
+  min-height: 1lh;
+  margin: 0;
+}

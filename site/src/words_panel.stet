@@ -1,8 +1,25 @@
 // The controls for the words in the middle of the page.
 import widgets/shortcuts
 import ./card { Words, longest_line, most_lines }
+import ./layout
 import ./pens { Ink }
 import ./studio
+
+// What has become of the words, if there are any.
+view Outcome() {
+  card = studio.sheet.card
+
+  if card.words.is_blank() { return }
+  if layout.lettering is some(lettering) {
+    "Set at {lettering.size} points."
+  } else if card.size == :free {
+    "Choose a page to show the words."
+  } else if studio.sheet.visible().is_empty() {
+    "The words will show once there's ink."
+  } else {
+    <strong class="warning">"There's no room for the words, so they're left out."</strong>
+  }
+}
 
 pub view WordsPanel() {
   var was_refused = false
@@ -40,13 +57,14 @@ pub view WordsPanel() {
     </header>
     <textarea
       aria-label="Words"
-      aria-describedby="words-limit"
+      aria-describedby="words-outcome words-limit"
       rows="2"
       value={@typed}
       on.input={type_words(value)}
       on.keydown={undo_in_field(event)}
       on.blur={@was_refused = false}
     ></textarea>
+    <p id="words-outcome" role="status"><Outcome/></p>
     <p id="words-limit" class="hint" class.refused={@was_refused} role="status">
       if @was_refused { "That's too much. " }
       "Up to {most_lines} lines of {longest_line} characters."

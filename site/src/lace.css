@@ -1,0 +1,4 @@
+text {
+  white-space: pre;
+  text-rendering: geometricPrecision;
+}
