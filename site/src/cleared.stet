@@ -5,7 +5,6 @@ import widgets/toasts
 import ./album
 import ./bench
 import ./downloads
-import ./picture { Print }
 import ./recent { Cleared, Entry }
 import ./saved { SavedSheet }
 import ./shelf
@@ -89,7 +88,7 @@ pub fn draw_thumbnails() {
     if @thumbnails.has(entry.id) { continue }
     _ = await Window.next_frame()
     await sleep(1ms)
-    print = Print.of(entry.sheet.restored() else continue)
+    print = downloads.print_of(entry.sheet.restored() else continue)
     png = await downloads.png(print, album.thumbnail_size) else continue
     @thumbnails[entry.id] = Files.from_bytes("lace.png", "image/png", png)
   }

@@ -1,7 +1,8 @@
 import json
 import test_tabs { BrowserTab, becomes_true, css, open_tab, wait }
 import ./page_helpers {
-  blue_pass, gold_pass, inked, keep_sheet, open_on_circle, open_with_two_passes, roll_to_the_end,
+  blue_pass, chosen_page, gold_pass, inked, keep_sheet, open_on_circle, open_on_tea_card,
+  open_with_two_passes, roll_to_the_end, words_outcome,
 }
 
 with test_tabs
@@ -204,4 +205,43 @@ test "a sheet whose passes are all hidden is listed too" {
   tab.click("Clear")
   open_album(tab)
   expect becomes_true(20s, () => tab.count(css(".cleared img")) == 1)
+}
+
+fn is_called_kept(tab: BrowserTab) -> Bool {
+  tab.click("Save")
+  wait(1s)
+  is_kept = tab.is_visible("Kept")
+  expect tab.is_visible("Keep in album") != is_kept
+  close_album(tab)
+  is_kept
+}
+
+test "a card goes to both parts of the album, and one with another margin is another sheet" {
+  set_time_limit(120s)
+  tab = open_on_tea_card()
+  keep_sheet(tab)
+  tab.reload()
+  expect chosen_page(tab) == "Upright A6 10 mm" and words_outcome(tab) == "Set at 22 points."
+  expect is_called_kept(tab)
+  tab.type("Ink of the words", "Gold")
+  expect not is_called_kept(tab)
+  tab.click("Undo")
+  tab.type("Margin", "12")
+  expect not is_called_kept(tab)
+
+  tab.click("Clear")
+  expect chosen_page(tab) == "Upright A6 12 mm"
+  expect tab.value("Words") == "Tea & <cake>\nFrom all of us"
+  open_album(tab)
+  expect becomes_true(20s, () => tab.count(css(".album img")) == 2)
+  expect wheels_shown(tab) == [31]
+  for thumbnail in tab.bounding_boxes(css(".album img")) {
+    expect (thumbnail.width / thumbnail.height).is_near(105.0 / 148.0, 0.02)
+  }
+
+  tab.click("Open sheet 1")
+  wait(1s)
+  expect chosen_page(tab) == "Upright A6 10 mm" and words_outcome(tab) == "Set at 22 points."
+  open_sheet(tab, "cleared sheet 1")
+  expect chosen_page(tab) == "Upright A6 12 mm" and inked(tab).size == 1
 }

@@ -4,9 +4,13 @@ import widgets/toasts
 import ./pens { ink_opacity }
 import ./picture { Print }
 import ./resolution { pixels_per_mm }
+import ./sheet { Sheet }
+import ./typeface
 
 // How many pixels square a Free sheet's PNG is.
 const free_size = 2400
+
+pub fn print_of(sheet: Sheet) -> Print { Print.of(sheet, typeface.measure(sheet.card)) }
 
 pub fn download_svg(print: Print) {
   Files.download(File([picture.svg(print)], "lace.svg", type: "image/svg+xml"))
@@ -41,6 +45,10 @@ fn png_at_scale(print: Print, pixels_per_unit: F64) -> List<u8>? {
   brush.scale(pixels_per_unit, pixels_per_unit)
   brush.translate(-print.frame.middle().x, -print.frame.middle().y)
   paint_lace(print, brush)
+  if print.lettering is some(lettering) {
+    typeface.paint(lettering, print.sheet.words_color(), brush)
+  }
+
   blob = await canvas.convert_to_blob(type: "image/png") catch _ { return none }
   buffer = await blob.array_buffer() catch _ { return none }
   buffer.list()

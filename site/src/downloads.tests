@@ -2,19 +2,17 @@ import json
 import test_tabs { BrowserTab, becomes_true, css }
 import ./album { Kept }
 import ./helpers { attribute, numbers, traced }
-import ./page_helpers { open_on_circle, open_with_two_passes, roll_to_the_end }
+import ./page_helpers {
+  open_on_circle, open_on_tea_card, open_with_two_passes, roll_to_the_end, roll_wheel,
+}
 import ./png_helpers { Image }
-import ./vector { Vector }
+import ./print_helpers { lines_of }
+import ./vector { Bounds, Vector }
 
 with test_tabs
 
 fn download_both(tab: BrowserTab) -> (Text, Image) {
-  tab.click("Save")
-  tab.click("Download SVG")
-  tab.click("Download PNG")
-  expect becomes_true(20s, () => tab.downloads().size == 2)
-  files = tab.downloads()
-  (files[0].text(), png_helpers.decode(files[1].body))
+  (print_helpers.download_svg(tab), png_helpers.decode(print_helpers.download_png(tab)))
 }
 
 // A color as red, green and blue, each from 0 to 255.
@@ -159,4 +157,56 @@ test "the album keeps a thumbnail with ink where the SVG has it, and nowhere els
     .filter(index => not paper.matches(image.pixel(index)))
   expect (image.width, image.height) == (width, 320) and inked.all(index => near_ink.has(index))
   expect 2 * inked.size > near_ink.size
+}
+
+const mm_per_pixel = 25.4 / 300.0
+
+// The middles of the pixels that differ, in millimetres from the page's corner.
+fn differences(image: Image, other: fn(Size) -> List<u8>) -> List<Vector> {
+  var places = List<Vector>()
+  for index in 0..image.width * image.height {
+    if image.pixel(index) == other(index) { continue }
+    places.push(
+      Vector { x: F64(index % image.width) + 0.5, y: F64(index / image.width) + 0.5 } * mm_per_pixel
+    )
+  }
+
+  places
+}
+
+// The odd words have letters that stick out of their lines, or that come from other faces.
+test "in the PNG nothing is in the margin, and no letter is within 3 mm of the lace" {
+  set_time_limit(180s)
+  tab = open_on_tea_card()
+  words = each(
+    "Tea & <cake>\nFrom all of us",
+    "ff🎂 W\u{301}\u{302}\u{303}\u{308}\u{30a} שלום jf\n\nj\u{323}\u{324}\u{325}\u{330}WWWWWWWWf",
+  )
+  if words.contains("🎂") {
+    for button in ["Clear", "Frame"] { tab.click(button) }
+    roll_wheel(tab, 23, 100)
+  }
+
+  tab.type("Words", "")
+  lace = png_helpers.decode(print_helpers.download_png(tab))
+  tab.type("Words", words)
+  (svg, card) = download_both(tab)
+  marks = Bounds.of(differences(card, _ => [0x12, 0x17, 0x2b, 255]))
+  expect marks.low.x > 10.0 and marks.high.x < 95.0 and marks.low.y > 10.0 and marks.high.y < 138.0
+  expect marks.size().x > 84.0 or marks.size().y > 127.0
+
+  letters = differences(card, index => lace.pixel(index))
+  box = Bounds.of(letters)
+  expect letters.size > 5000 and box.middle().distance_to(Vector { x: 52.5, y: 74.0 }) < 3.0
+  [line] = lines_of(svg) else panic("one pass")
+  gap = line.points
+      .map(
+        point => Vector {
+          x: point.x - point.x.clamp(box.low.x, box.high.x),
+          y: point.y - point.y.clamp(box.low.y, box.high.y),
+        }.length()
+      )
+      .min()
+    else 0.0
+  expect 3.0 - mm_per_pixel < gap - line.reach < 5.5
 }

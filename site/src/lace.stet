@@ -61,5 +61,8 @@ pub view Picture(print: Print) {
     for pass in sheet.visible() {
       <Inked pen={pass.pen} paper={sheet.paper}><Laps pattern={pass.pattern}/></Inked>
     }
+    if print.lettering is some(lettering) {
+      <SetWords lettering={lettering} color={sheet.words_color()}/>
+    }
   </svg>
 }

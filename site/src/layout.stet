@@ -22,9 +22,5 @@ task measure_words {
   @block = typeface.measure(studio.sheet.card)
 }
 
-// This is none unless there are words, a page, some ink, and room.
-pub live lettering = set_words()
-
-fn set_words() -> Lettering? {
-  Lettering.largest(try @block, try @placement, try @footprint)
-}
+pub live lettering: Lettering? =
+  if @placement is some(placement) { Lettering.of(@block, placement, @footprint) } else { none }

@@ -9,10 +9,18 @@ pub type Points = Int where 8 <= it <= 48
 const mm_per_point = mm_per_inch / 72.0
 const clearance_mm = 3.0
 
-pub type Lettering { pub readonly block: Block, pub readonly size: Points, placement: Placement }
+pub type Lettering {
+  pub readonly block: Block,
+  pub readonly size: Points,
+  pub readonly placement: Placement,
+}
 
-// Returns none if there's no room at any size.
-pub fn Lettering.largest(block: Block, placement: Placement, ink: Footprint) -> Lettering? {
+// Returns none unless there are words, some ink, and room.
+pub fn Lettering.of(block: Block?, placement: Placement, ink: Footprint?) -> Lettering? {
+  Lettering.largest(try block, placement, try ink)
+}
+
+fn Lettering.largest(block: Block, placement: Placement, ink: Footprint) -> Lettering? {
   for size in reverse 8..=48 {
     if fits(block, size, placement, ink) { return Lettering { block, size, placement } }
   }

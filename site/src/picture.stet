@@ -1,6 +1,8 @@
-// A sheet as a finished picture, which has its ink and paper but no gears.
+// A sheet as a finished picture, which has its ink, words and paper but no gears.
 import markup
+import ./block { Block, Line, face }
 import ./footprint { Footprint }
+import ./lettering { Lettering }
 import ./paths
 import ./pens { Paper, ink_opacity }
 import ./placement { Placement }
@@ -8,15 +10,27 @@ import ./sheet { Pass, Sheet }
 import ./vector { Bounds, Vector }
 
 // The frame is the part of the paper that a picture shows. On Free there's no placement.
-pub data Print { sheet: Sheet, placement: Placement?, frame: Bounds }
-
-pub fn Print.of(sheet: Sheet) -> Print {
-  format = sheet.card.format() else return Print { sheet, placement: none, frame: square(sheet) }
-  placement = Placement.of(sheet, Footprint.of(sheet.visible()), format)
-  Print { sheet, placement, frame: placement.edge() }
+pub data Print {
+  sheet: Sheet,
+  frame: Bounds,
+  placement: Placement? = none,
+  lettering: Lettering? = none,
 }
 
-// It holds all the visible ink, with a margin.
+// The block is the sheet's words, as they've been measured.
+pub fn Print.of(sheet: Sheet, block: Block?) -> Print {
+  format = sheet.card.format() else return Print { sheet, frame: square(sheet) }
+  ink = Footprint.of(sheet.visible())
+  placement = Placement.of(sheet, ink, format)
+  Print {
+    sheet,
+    frame: placement.edge(),
+    placement,
+    lettering: Lettering.of(block, placement, ink),
+  }
+}
+
+// It holds all the visible ink, with a margin. If there's none, it's a speck of bare paper.
 fn square(sheet: Sheet) -> Bounds {
   corners = sheet.visible().flat_map(pass => {
     bounds = pass.pattern.ink_bounds()
@@ -24,7 +38,7 @@ fn square(sheet: Sheet) -> Bounds {
   })
 
   ink = Bounds.of(corners)
-  size = (1.14 * max(ink.high.x - ink.low.x, ink.high.y - ink.low.y)).ceil()
+  size = max(1.0, (1.14 * max(ink.size().x, ink.size().y)).ceil())
   corner = ink.middle() - Vector { x: size, y: size } / 2.0
   low = Vector { x: corner.x.round(), y: corner.y.round() }
   Bounds { low, high: low + Vector { x: size, y: size } }
@@ -76,7 +90,7 @@ pub fn svg(print: Print) -> Text {
   passes = layers(print.sheet).map(layer => svg_group(layer))
   picture: Html = """
     <svg xmlns="http://www.w3.org/2000/svg" viewBox="{print.view_box()}" width="{width}" height="{height}" stroke-linejoin="{corners}">
-    {svg_paper(print)}{passes}</svg>
+    {svg_paper(print)}{passes}{svg_words(print)}</svg>
     """
   picture.xml()
 }
@@ -101,3 +115,21 @@ fn svg_group(layer: Layer) -> Html {
 }
 
 fn svg_path(path: Str) -> Html { "<path d=\"{path}\"/>\n" }
+
+fn svg_words(print: Print) -> Html {
+  lettering = print.lettering else return ""
+  lines = lettering.block.lines.map(line => svg_line(line, lettering))
+  """
+    <g transform="{lettering.transform()}" fill="{print.sheet.words_color()}" font-family="{face}" font-size="{lettering.size}" text-anchor="middle" text-rendering="geometricPrecision">
+    {lines}</g>
+
+    """
+}
+
+// The line is held to its measured width, in case the file is opened where the face is another.
+fn svg_line(line: Line, lettering: Lettering) -> Html {
+  """
+    <text y="{lettering.in_points(line.baseline)}" textLength="{lettering.in_points(line.width)}" lengthAdjust="spacingAndGlyphs" xml:space="preserve">{line.text}</text>
+
+    """
+}

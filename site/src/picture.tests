@@ -2,12 +2,14 @@ import crc
 import test_tabs { css }
 import ./example
 import ./helpers { attribute }
-import ./page_helpers { chosen_page, open_on_circle, open_on_dense_circle, roll_wheel }
+import ./page_helpers {
+  chosen_page, no_room, open_on_circle, open_on_dense_circle, open_on_tea_card, roll_wheel,
+}
 import ./print_helpers { download_png, download_svg, expect_ink, ink_of }
 
 // The version before pages gave these figures.
 test "a Free sheet's SVG is what it was, byte for byte" {
-  text = svg(Print.of(example.sheet()))
+  text = svg(Print.of(example.sheet(), none))
   expect (text.size, crc.crc32(0, text)) == (787_022, 1_431_854_380)
 }
 
@@ -77,4 +79,56 @@ test "the close look has the page's proportions, and no guides" with test_tabs {
   expect tab.count(css(".picture rect")) == 0
   box = tab.bounding_box(css(".picture"))
   expect (box.width / box.height).is_near(proportions, 0.01) and box.y + box.height < 800.0
+}
+
+fn texts_in(svg: Str) -> List<Text> {
+  svg.lines()
+    .filter(line => line.starts_with("<text "))
+    .map(line => { (line.cut('>').1 else "").replace("</text>", "") })
+}
+
+test "the SVG and the close look have the words as they were typed" with test_tabs {
+  tab = open_on_tea_card()
+  tab.click("Cream")
+  tab.type("Ink of the words", "Rose")
+  text = download_svg(tab)
+  expect texts_in(text) == ["Tea &amp; &lt;cake&gt;", "From all of us"]
+  expect text.contains(`fill="#cf2465" font-family="Times New Roman,`)
+  tab.click("Save")
+  expect tab.texts(css(".picture text")) == ["Tea & <cake>", "From all of us"]
+  for name in ["transform", "fill", "font-size"] {
+    expect text.contains(" {name}=\"{tab.attribute(css(".picture .words"), name) else "none"}\"")
+  }
+
+  tab.click("Close")
+  tab.type("Words", " a  b\n\n]]>")
+  expect texts_in(download_svg(tab)) == [" a  b", "", "]]&gt;"]
+}
+
+test "words with no room are in no picture, and Save says so" with test_tabs {
+  set_time_limit(120s)
+  tab = open_on_dense_circle()
+  tab.click("A4")
+  roll_wheel(tab, 61, 150)
+  wordless = (download_svg(tab), download_png(tab))
+  tab.type("Words", "Hi")
+  expect (download_svg(tab), download_png(tab)) == wordless
+  tab.click("Save")
+  expect tab.texts(css(".saving .unset")) == [no_room] and tab.count(css(".picture text")) == 0
+  tab.click("Close")
+  tab.click("Hide pass 2")
+  expect texts_in(download_svg(tab)) == ["Hi"]
+  tab.click("Save")
+  expect tab.count(css(".saving .unset")) == 0
+}
+
+test "on Free, the words and the margin make no difference to a download" with test_tabs {
+  set_time_limit(120s)
+  tab = open_on_dense_circle()
+  before = (download_svg(tab), download_png(tab))
+  tab.click("A4")
+  tab.type("Margin", "20")
+  tab.type("Words", "Hi")
+  tab.click("Free")
+  expect (download_svg(tab), download_png(tab)) == before
 }

@@ -13,3 +13,12 @@
   overflow: hidden;
   border-radius: 10px;
 }
+
+.unset {
+  margin: 8px 0 0;
+  text-align: center;
+}
+
+.unset:empty {
+  display: none;
+}

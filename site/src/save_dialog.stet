@@ -5,11 +5,11 @@ import widgets/dialog
 import ./album
 import ./downloads { download_png, download_svg }
 import ./lace { Picture }
-import ./picture { Print }
 import ./sheet { Sheet }
+import ./words_panel { WhyUnset }
 
 pub view SaveDialog(sheet: Sheet, on.close) {
-  live print = Print.of(sheet)
+  var print = downloads.print_of(sheet)
   live is_kept = album.has(sheet)
 
   <dialog.Dialog class="saving" aria-labelledby="save-title" on.close={on.close()}>
@@ -24,6 +24,7 @@ pub view SaveDialog(sheet: Sheet, on.close) {
         <Picture print={@print}/>
       </Zoomable>
     </div>
+    if @print.lettering is none { <p class="unset"><WhyUnset sheet={sheet}/></p> }
     <footer>
       <button disabled={@is_kept} on.click={await album.keep(@print)}>
         if @is_kept {

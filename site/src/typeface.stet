@@ -1,7 +1,8 @@
-// Asks the browser how much room some words take, since only it knows which letters it will use.
+// Measures and paints words on a canvas. Only the browser knows which letters it will use for them.
 import browser
 import ./block { Block, Measured, face }
 import ./card { Card }
+import ./lettering { Lettering }
 
 // In pixels. It's large, because browsers round what they measure.
 const measured_size = 1000.0
@@ -26,6 +27,18 @@ pub fn measure(card: Card) -> Block? {
   }
 
   Block.of(lines)
+}
+
+// The brush works in the paper's units. It's scaled to suit, so that these are the very letters
+// that were measured.
+pub fn paint(lettering: Lettering, color: Literal, brush: OffscreenCanvasRenderingContext2D) {
+  scale = lettering.units_per_point() * F64(lettering.size) / measured_size
+  brush.translate(lettering.placement.middle.x, lettering.placement.middle.y)
+  brush.scale(scale, scale)
+  brush.global_alpha = 1
+  brush.fill_style = color
+  choose_face(brush)
+  for line in lettering.block.lines { brush.fill_text(line.text, 0, line.baseline * measured_size) }
 }
 
 fn choose_face(brush: OffscreenCanvasRenderingContext2D) {

@@ -3,18 +3,15 @@ import widgets/shortcuts
 import ./card { Words, longest_line, most_lines }
 import ./layout
 import ./pens { Ink }
+import ./sheet { Sheet }
 import ./studio
 
-// What has become of the words, if there are any.
-view Outcome() {
-  card = studio.sheet.card
-
-  if card.words.is_blank() { return }
-  if layout.lettering is some(lettering) {
-    "Set at {lettering.size} points."
-  } else if card.size == :free {
+// Why a sheet's words aren't set, if it has any.
+pub view WhyUnset(sheet: Sheet) {
+  if sheet.card.words.is_blank() { return }
+  if sheet.card.size == :free {
     "Choose a page to show the words."
-  } else if studio.sheet.visible().is_empty() {
+  } else if sheet.visible().is_empty() {
     "The words will show once there's ink."
   } else {
     <strong class="warning">"There's no room for the words, so they're left out."</strong>
@@ -64,7 +61,13 @@ pub view WordsPanel() {
       on.keydown={undo_in_field(event)}
       on.blur={@was_refused = false}
     ></textarea>
-    <p id="words-outcome" role="status"><Outcome/></p>
+    <p id="words-outcome" role="status">
+      if layout.lettering is some(lettering) {
+        "Set at {lettering.size} points."
+      } else {
+        <WhyUnset sheet={studio.sheet}/>
+      }
+    </p>
     <p id="words-limit" class="hint" class.refused={@was_refused} role="status">
       if @was_refused { "That's too much. " }
       "Up to {most_lines} lines of {longest_line} characters."
