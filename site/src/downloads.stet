@@ -38,7 +38,7 @@ fn png_at_scale(print: Print, pixels_per_unit: F64) -> List<u8>? {
   canvas = OffscreenCanvas(width, height)
   brush = try canvas.get_context("2d")
   brush.fill_style = print.sheet.paper.color
-  brush.fill_rect(0, 0, width, height)
+  if print.has_paper { brush.fill_rect(0, 0, width, height) }
 
   // The sides were rounded to whole pixels, so the frame is centered between them.
   brush.translate(F64(width) / 2.0, F64(height) / 2.0)

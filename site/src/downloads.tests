@@ -3,7 +3,8 @@ import test_tabs { BrowserTab, becomes_true, css }
 import ./album { Kept }
 import ./helpers { attribute, numbers, traced }
 import ./page_helpers {
-  open_on_circle, open_on_tea_card, open_with_two_passes, roll_to_the_end, roll_wheel,
+  keep_sheet, open_on_circle, open_on_dense_circle, open_on_tea_card, open_with_two_passes,
+  roll_to_the_end, roll_wheel,
 }
 import ./png_helpers { Image }
 import ./print_helpers { lines_of }
@@ -13,6 +14,13 @@ with test_tabs
 
 fn download_both(tab: BrowserTab) -> (Text, Image) {
   (print_helpers.download_svg(tab), png_helpers.decode(print_helpers.download_png(tab)))
+}
+
+fn kept_thumbnail(tab: BrowserTab) -> Image {
+  tab.click("Album")
+  id = tab.attribute(css(".album li"), "data-id") else panic("one tile")
+  record = tab.stored_file("album/{id}") else panic("it's stored")
+  png_helpers.decode(json.try_decode<Kept>(record.text())?.thumbnail else panic("it reads"))
 }
 
 // A color as red, green and blue, each from 0 to 255.
@@ -147,10 +155,7 @@ test "the album keeps a thumbnail with ink where the SVG has it, and nowhere els
   tab.click("Keep in album")
   expect becomes_true(20s, () => tab.is_visible("Kept"))
   tab.click("Close")
-  tab.click("Album")
-  id = tab.attribute(css(".album li"), "data-id") else panic("one tile")
-  record = tab.stored_file("album/{id}") else panic("it's stored")
-  image = png_helpers.decode(json.decode<Kept>(record.text()).thumbnail)
+  image = kept_thumbnail(tab)
   (paper, near_ink) = painted(tab.downloads()[0].text(), image)
   inked = List
     .filled_by(image.width * image.height, index => index)
@@ -209,4 +214,55 @@ test "in the PNG nothing is in the margin, and no letter is within 3 mm of the l
       .min()
     else 0.0
   expect 3.0 - mm_per_pixel < gap - line.reach < 5.5
+}
+
+// Cream's Gold is #a87400, and one line of ink is 80% opaque.
+test "without paper, both downloads are transparent but for the ink, and the album has paper" {
+  set_time_limit(180s)
+  tab = open_on_dense_circle()
+  tab.click("Cream")
+  tab.click(each("Free", "A4"))
+  on_paper = print_helpers.download_svg(tab)
+  tab.click("Save")
+  expect not tab.is_checked("Without paper")
+  for button in ["Without paper", "Download SVG", "Download PNG", "Keep in album"] {
+    tab.click(button)
+  }
+
+  expect becomes_true(20s, () => tab.downloads().size == 3 and tab.is_visible("Kept"))
+
+  svg = tab.downloads()[1].text()
+  expect on_paper.contains("<rect") and svg.contains(`stroke="#a87400"`)
+  expect svg.lines() == on_paper.lines().filter(line => not line.starts_with("<rect"))
+  image = png_helpers.decode(tab.downloads()[2].body)
+  count = image.width * image.height
+  for index in [0, image.width - 1, count - image.width, count - 1, count / 2 + image.width / 2] {
+    expect image.pixel(index)[3] == 0
+  }
+
+  var inked = 0
+  for index in 0..count by 7 {
+    [red, green, blue, alpha] = image.pixel(index) else panic("a pixel")
+    if alpha < 200 { continue }
+    expect Color.read("#a87400").matches([red, green, blue, 255])
+    inked += 1
+  }
+
+  expect inked > 10_000
+  tab.click("Close")
+  expect kept_thumbnail(tab).pixel(0) == [0xfb, 0xf6, 0xea, 255]
+}
+
+test "a thumbnail has the words, in their own ink" {
+  set_time_limit(120s)
+  tab = open_on_tea_card()
+  tab.type("Words", "Hi")
+  tab.type("Ink of the words", "Sky")
+  keep_sheet(tab)
+  image = kept_thumbnail(tab)
+  sky = Color.read("#6cb4ff")
+  expect List
+      .filled_by(image.width * image.height, index => index)
+      .count(index => sky.matches(image.pixel(index)))
+    > 50
 }

@@ -15,6 +15,7 @@ pub data Print {
   frame: Bounds,
   placement: Placement? = none,
   lettering: Lettering? = none,
+  has_paper: Bool = true,
 }
 
 // The block is the sheet's words, as they've been measured.
@@ -96,6 +97,7 @@ pub fn svg(print: Print) -> Text {
 }
 
 fn svg_paper(print: Print) -> Html {
+  if not print.has_paper { return "" }
   [left, top, width, height] = print.numbers() else panic("a frame has four numbers")
   """
     <rect x="{left}" y="{top}" width="{width}" height="{height}" fill="{print.sheet.paper.color}"/>

@@ -22,3 +22,8 @@
 .unset:empty {
   display: none;
 }
+
+.bare {
+  align-self: center;
+  margin-inline-end: auto;
+}

@@ -5,11 +5,14 @@ import widgets/dialog
 import ./album
 import ./downloads { download_png, download_svg }
 import ./lace { Picture }
+import ./picture { Print }
 import ./sheet { Sheet }
 import ./words_panel { WhyUnset }
 
 pub view SaveDialog(sheet: Sheet, on.close) {
   var print = downloads.print_of(sheet)
+  var is_without_paper = false
+  live download = Print { ..@print, has_paper: not @is_without_paper }
   live is_kept = album.has(sheet)
 
   <dialog.Dialog class="saving" aria-labelledby="save-title" on.close={on.close()}>
@@ -26,6 +29,9 @@ pub view SaveDialog(sheet: Sheet, on.close) {
     </div>
     if @print.lettering is none { <p class="unset"><WhyUnset sheet={sheet}/></p> }
     <footer>
+      <label class="bare">
+        <input type="checkbox" checked={edit @is_without_paper}/>"Without paper"
+      </label>
       <button disabled={@is_kept} on.click={await album.keep(@print)}>
         if @is_kept {
           <Icon name={icons.check}/>"Kept"
@@ -33,10 +39,10 @@ pub view SaveDialog(sheet: Sheet, on.close) {
           <Icon name={icons.images}/>"Keep in album"
         }
       </button>
-      <button on.click={download_svg(@print)}>
+      <button on.click={download_svg(@download)}>
         <Icon name={icons.spline}/>"Download SVG"
       </button>
-      <button class="primary" on.click={await download_png(@print)}>
+      <button class="primary" on.click={await download_png(@download)}>
         <Icon name={icons.download}/>"Download PNG"
       </button>
     </footer>
