@@ -21,6 +21,17 @@ tested claim if rolling.journey is some(it) {
   @pattern == it.pass.pattern and studio.sheet.passes.last() == it.pass and not it.pass.is_hidden
 }
 
+// While they're lifted, the table shows the lace alone.
+pub var are_gears_lifted = false
+
+pub fn set_gears_lifted(are_lifted: Bool) { @are_gears_lifted = are_lifted }
+
+task put_new_gears_down {
+  restart on studio.ring, @pattern
+
+  @are_gears_lifted = false
+}
+
 fn pattern_for(wanted: Choice) -> Pattern? {
   Pattern.of(studio.ring, try wanted.fitted_to(studio.ring.value))
 }

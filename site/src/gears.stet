@@ -49,7 +49,8 @@ fn spare_holes(teeth: Size, radius: F64) -> List<Vector> {
   })
 }
 
-pub view RingGear(shape: Loop, side: Side) {
+// It's told when it's lifted, and not just left out, so that it comes back with its teeth grown.
+pub view RingGear(shape: Loop, side: Side, is_lifted: Bool) {
   var grown = 1.0
 
   task grow_teeth {
@@ -64,7 +65,9 @@ pub view RingGear(shape: Loop, side: Side) {
     }
   }
 
-  <path class="ring" d={ring_path(shape.ring.value, side, @grown)}/>
+  if not is_lifted {
+    <path class="ring" d={ring_path(shape.ring.value, side, @grown)}/>
+  }
 }
 
 // The largest circle that could roll on this side, at the place where it only just gets through.

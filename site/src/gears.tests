@@ -1,6 +1,6 @@
-import test_tabs { BrowserTab, css, wait }
+import test_tabs { BrowserTab, css, open_tab, wait }
 import ./helpers { points_on }
-import ./page_helpers { open_on_circle, roll_to_the_end }
+import ./page_helpers { laps, open_on_circle, open_on_dense_circle, roll_to_the_end }
 
 with test_tabs
 
@@ -44,4 +44,62 @@ test "the view stays back for wide lace after its wheel is put away" {
   expect tab.attribute(css("svg.ink"), "viewBox") == "-600 -600 1200 1200"
   tab.click("Clear")
   expect tab.attribute(css("svg.ink"), "viewBox") == "-500 -500 1000 1000"
+}
+
+fn gears_shown(tab: BrowserTab) -> List<Int> {
+  [".ring", ".wheel", ".tightest", ".preview"].map(part => tab.count(css(part)))
+}
+
+// The example, with a wheel set out that it has no pass for.
+fn open_with_lifted_gears() -> BrowserTab {
+  tab = open_tab("/")
+  tab.type("Teeth", "20")
+  expect gears_shown(tab) == [1, 1, 1, 1]
+  tab.click("Lift the gears")
+  expect gears_shown(tab) == [0, 0, 0, 0] and tab.count(css(".pass")) == 4
+  expect tab.attribute("Lift the gears", "aria-pressed") == "true" and tab.is_disabled("Undo")
+  tab
+}
+
+test "lifted gears come back at a second press, a roll, or a change of ring or wheel" {
+  tab = open_with_lifted_gears()
+  match each(0..8) {
+    0 => tab.click("Lift the gears")
+    1 => tab.click("Roll")
+    2 => tab.press("r")
+    3 => tab.click("Heart")
+    4 => tab.type("Smoothing", "40")
+    5 => tab.type("Teeth", "21")
+    6 => tab.type("Pen hole", "60")
+    else => tab.click("Outside")
+  }
+
+  expect gears_shown(tab)[..2] == [1, 1]
+  expect tab.attribute("Lift the gears", "aria-pressed") == "false"
+}
+
+test "they stay lifted while the pen, the paper, the passes and the page are changed" {
+  tab = open_with_lifted_gears()
+  for button in ["Lime ink", "Bold", "Cream", "Hide pass 2", "A4", "Undo"] { tab.click(button) }
+  tab.type("Words", "Hi")
+  expect gears_shown(tab) == [0, 0, 0, 0]
+}
+
+test "lifting is no step for Undo, and Replay puts the gears back" {
+  tab = open_on_dense_circle()
+  tab.click("Lift the gears")
+  expect gears_shown(tab) == [0, 0, 0, 0] and tab.count(css(".pass path")) == 31
+  tab.click("Replay")
+  expect gears_shown(tab) == [1, 1, 0, 0]
+  tab.click("Undo")
+  expect tab.count(css(".pass")) == 0
+}
+
+test "a pass rolls on under lifted gears, whose wheel can't be held until they're back" {
+  tip = "Drag the wheel clockwise to turn it by hand"
+  tab = open_on_dense_circle()
+  for button in ["Replay", "Lift the gears", "Pause"] { tab.click(button) }
+  expect gears_shown(tab) == [0, 0, 0, 0] and laps(tab) == "Lap 1 of 31" and not tab.is_visible(tip)
+  for button in ["Resume", "Pause"] { tab.click(button) }
+  expect gears_shown(tab) == [1, 1, 0, 0] and tab.is_visible(tip)
 }

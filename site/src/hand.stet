@@ -1,4 +1,5 @@
 // What the pointer is doing on the paper. Only the first finger down counts.
+import ./bench
 import ./outline
 import ./rolling
 import ./studio
@@ -18,7 +19,7 @@ pub live is_drawing = @stroke.size > 1
 
 // The wheel can only be held while it's paused. Otherwise it would catch the loops that people
 // begin at the top of the ring, where it waits.
-pub live can_turn_wheel = rolling.is_rolling and rolling.is_paused
+pub live can_turn_wheel = rolling.is_rolling and rolling.is_paused and not bench.are_gears_lifted
 
 fn is_on_wheel(point: Vector) -> Bool {
   journey = rolling.journey else return false

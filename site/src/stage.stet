@@ -55,12 +55,12 @@ pub view Stage() {
       </svg>
     }
     <svg class="gears" viewBox={@view_box}>
-      <RingGear shape={studio.sheet.shape} side={bench.side}/>
-      <TightestSpot ring={studio.ring} side={bench.side}/>
+      <RingGear shape={studio.sheet.shape} side={bench.side} is_lifted={bench.are_gears_lifted}/>
+      if not bench.are_gears_lifted { <TightestSpot ring={studio.ring} side={bench.side}/> }
     </svg>
     <svg class="wet" viewBox={@view_box}><WetInk/></svg>
     <svg class="gears" viewBox={@view_box}>
-      if bench.on_show is some(wheel) {
+      if not bench.are_gears_lifted and bench.on_show is some(wheel) {
         <WheelGear
           pattern={wheel.pattern}
           steps={wheel.run.steps}
@@ -96,7 +96,7 @@ view Ink() {
       <Laps pattern={pass.pattern} count={dry_laps(pass, rolling.journey)}/>
     </Inked>
   }
-  if bench.pattern is some(pattern) and not studio.sheet.shows(pattern) {
+  if not bench.are_gears_lifted and bench.pattern is some(pattern) and not studio.sheet.shows(pattern) {
     <Inked class="preview" pen={bench.pen} paper={@paper}><Laps pattern={pattern}/></Inked>
   }
 }

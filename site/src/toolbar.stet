@@ -1,6 +1,7 @@
 // The buttons that act on the whole sheet.
 import icons { Icon }
 import ./album_dialog { AlbumDialog }
+import ./bench
 import ./cleared
 import ./save_dialog { SaveDialog }
 import ./sheet { Sheet }
@@ -29,6 +30,13 @@ pub view Toolbar() {
       on.click={studio.redo()}
     >
       <Icon name={icons.redo_2}/>
+    </button>
+    <button
+      class="ghost lift"
+      aria-pressed={bench.are_gears_lifted}
+      on.click={bench.set_gears_lifted(not bench.are_gears_lifted)}
+    >
+      <Icon name={icons.cog}/>"Lift the gears"
     </button>
     <button class="ghost" disabled={studio.sheet.passes.is_empty()} on.click={cleared.clear()}>
       <Icon name={icons.eraser}/>"Clear"

@@ -11,7 +11,9 @@ live can_roll = bench.pattern is not none and (@is_repeat or not studio.sheet.is
 
 // Rolls, pauses or resumes, whichever comes next.
 pub fn go() {
-  if rolling.is_rolling { return rolling.set_paused(not rolling.is_paused) }
+  if rolling.is_rolling and not rolling.is_paused { return rolling.set_paused(true) }
+  bench.set_gears_lifted(false)
+  if rolling.is_rolling { return rolling.set_paused(false) }
   studio.roll(bench.pattern else return, bench.pen)
 }
 
