@@ -4,11 +4,22 @@
   stroke-width: 1;
 }
 
+/* The dashes lie on a band of bare paper, and keep their size however far the view draws back. */
+.backing,
 .tightest {
   fill: none;
-  stroke: color-mix(in srgb, var(--plastic) 55%, transparent);
-  stroke-width: 1.2;
-  stroke-dasharray: 5 7;
+  vector-effect: non-scaling-stroke;
+}
+
+.backing {
+  stroke: var(--paper);
+  stroke-width: 7px;
+}
+
+.tightest {
+  stroke: var(--plastic);
+  stroke-width: 2.5px;
+  stroke-dasharray: 7px 5px;
 }
 
 .wheel-body,

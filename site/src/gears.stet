@@ -76,7 +76,9 @@ pub view TightestSpot(ring: Frozen<Ring>, side: Side) {
   live hub = ring.hub(@room.tightest, side, @room.teeth)
 
   if not ring.takes(side, largest_wheel) {
-    <circle class="tightest" cx={@hub.x} cy={@hub.y} r={F64(@room.teeth) * radius_per_tooth}/>
+    radius = F64(@room.teeth) * radius_per_tooth
+    <circle class="backing" cx={@hub.x} cy={@hub.y} r={radius}/>
+    <circle class="tightest" cx={@hub.x} cy={@hub.y} r={radius}/>
   }
 }
 

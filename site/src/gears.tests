@@ -103,3 +103,11 @@ test "a pass rolls on under lifted gears, whose wheel can't be held until they'r
   for button in ["Resume", "Pause"] { tab.click(button) }
   expect gears_shown(tab) == [1, 1, 0, 0] and tab.is_visible(tip)
 }
+
+test "the dashed circle lies over all the ink, on a band of bare paper" {
+  tab = open_tab("/")
+  expect tab.count(css(".ink ~ .wet ~ .gears .backing + .tightest")) == 1
+  for name in ["cx", "cy", "r"] {
+    expect tab.attribute(css(".backing"), name) == tab.attribute(css(".tightest"), name)
+  }
+}

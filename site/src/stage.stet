@@ -56,10 +56,10 @@ pub view Stage() {
     }
     <svg class="gears" viewBox={@view_box}>
       <RingGear shape={studio.sheet.shape} side={bench.side} is_lifted={bench.are_gears_lifted}/>
-      if not bench.are_gears_lifted { <TightestSpot ring={studio.ring} side={bench.side}/> }
     </svg>
     <svg class="wet" viewBox={@view_box}><WetInk/></svg>
     <svg class="gears" viewBox={@view_box}>
+      if not bench.are_gears_lifted { <TightestSpot ring={studio.ring} side={bench.side}/> }
       if not bench.are_gears_lifted and bench.on_show is some(wheel) {
         <WheelGear
           pattern={wheel.pattern}
