@@ -22,5 +22,8 @@ task measure_words {
   @block = typeface.measure(studio.sheet.card)
 }
 
-pub live lettering: Lettering? =
-  if @placement is some(placement) { Lettering.of(@block, placement, @footprint) } else { none }
+pub live lettering: Lettering? = if @placement is some(placement) {
+  Lettering.of(@block, placement, @footprint)
+} else {
+  none
+}

@@ -1,4 +1,4 @@
-import test_tabs { BrowserTab, css }
+import test_tabs { BrowserTab, css, open_tab }
 import ./helpers { ellipse, numbers }
 import ./page_helpers {
   draw, open_on_circle, open_on_dense_circle, rect_at, ring_teeth, roll_wheel,
@@ -57,4 +57,11 @@ test "a loop is drawn where the pointer goes, when the view has drawn back for a
   tab.type("Margin", "25")
   draw(tab, ellipse(240.0, 240.0, count: 40))
   expect ring_teeth(tab) == "120 teeth"
+}
+
+test "the example's tip doesn't cover its page" {
+  tab = open_tab("/")
+  tab.click("Finish now")
+  tab.click("A6")
+  expect not tab.bounding_box(css("#stage .tip")).overlaps(tab.bounding_box(css(".page-edge")))
 }

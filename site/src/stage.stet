@@ -20,9 +20,12 @@ live pen_in_wheel = if rolling.is_rolling {
   bench.pen
 }
 
+// The example's tip would otherwise lie over the foot of its page.
+live page_reach = (layout.placement?.edge().reach() else 0.0) * if studio.is_example { 1.18 } else { 1.0 }
+
 // The view draws back, a notch at a time, whenever something would run off its edge.
-live sheet_reach = max(studio.sheet.reach(), layout.placement?.edge().reach() else 0.0)
-live reach = max(@sheet_reach, bench.pattern?.wheel_bounds().reach() else 0.0)
+live ink_reach = studio.sheet.reach()
+live reach = max(max(@ink_reach, @page_reach), bench.pattern?.wheel_bounds().reach() else 0.0)
 live half_width = max(500.0, ((@reach + 20.0) / 50.0).ceil() * 50.0)
 live view_box = "{-@half_width} {-@half_width} {2.0 * @half_width} {2.0 * @half_width}"
 

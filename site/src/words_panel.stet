@@ -61,16 +61,16 @@ pub view WordsPanel() {
       on.keydown={undo_in_field(event)}
       on.blur={@was_refused = false}
     ></textarea>
+    <p id="words-limit" class="hint" class.refused={@was_refused} role="status">
+      if @was_refused { "That's too much. " }
+      "Up to {most_lines} lines of {longest_line} characters."
+    </p>
     <p id="words-outcome" role="status">
       if layout.lettering is some(lettering) {
         "Set at {lettering.size} points."
       } else {
         <WhyUnset sheet={studio.sheet}/>
       }
-    </p>
-    <p id="words-limit" class="hint" class.refused={@was_refused} role="status">
-      if @was_refused { "That's too much. " }
-      "Up to {most_lines} lines of {longest_line} characters."
     </p>
   </section>
 }
