@@ -6,6 +6,7 @@ import ./picture { Print }
 import ./resolution { pixels_per_mm }
 import ./sheet { Sheet }
 import ./typeface
+import ./vector { Vector }
 
 // How many pixels square a Free sheet's PNG is.
 const free_size = 2400
@@ -41,9 +42,10 @@ fn png_at_scale(print: Print, pixels_per_unit: F64) -> List<u8>? {
   if print.has_paper { brush.fill_rect(0, 0, width, height) }
 
   // The sides were rounded to whole pixels, so the frame is centered between them.
-  brush.translate(F64(width) / 2.0, F64(height) / 2.0)
+  corner =
+    print.frame.low + (exact - Vector { x: F64(width), y: F64(height) }) / (2.0 * pixels_per_unit)
   brush.scale(pixels_per_unit, pixels_per_unit)
-  brush.translate(-print.frame.middle().x, -print.frame.middle().y)
+  brush.translate(-corner.x, -corner.y)
   paint_lace(print, brush)
   if print.lettering is some(lettering) {
     typeface.paint(lettering, print.sheet.words_color(), brush)
