@@ -34,6 +34,11 @@ svg {
   background: color-mix(in srgb, var(--plastic) 14%, transparent);
 }
 
+/* A page's lace has round corners, as it does when it's saved. */
+.on-page {
+  stroke-linejoin: round;
+}
+
 .guides rect {
   vector-effect: non-scaling-stroke;
 }

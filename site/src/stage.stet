@@ -41,6 +41,7 @@ pub view Stage() {
     id="stage"
     class="stage {@paper.name}"
     class.drawing={hand.is_drawing}
+    class.on-page={layout.placement is not none}
     class.paused={hand.can_turn_wheel}
     style.background-color={@paper.color}
     role="group"
