@@ -42,10 +42,16 @@ pub data Card is Json {
   ink: Ink = :silver,
 }
 
-pub data Format { width: F64, height: F64, margin: F64 }
+pub type Format { pub readonly width: F64, pub readonly height: F64, pub readonly margin: F64 }
+  claim 105.0 <= @width <= 297.0 and 105.0 <= @height <= 297.0 and 5.0 <= @margin <= 25.0
 
 // The page as it lies, or none on Free.
 pub fn Card.format(self) -> Format? {
+  claim (result is none) == (@size == :free)
+  claim if result is some(format) {
+    format.margin == F64(@margin) and (format.width < format.height) == (@orientation == :upright)
+  }
+
   (short, long) = try @size.sides
   match @orientation {
     :upright => Format { width: short, height: long, margin: F64(@margin) }

@@ -17,7 +17,31 @@ pub type Lettering {
 
 // Returns none unless there are words, some ink, and room.
 pub fn Lettering.of(block: Block?, placement: Placement, ink: Footprint?) -> Lettering? {
+  claim if block is none or ink is none { result is none }
+  claim if block is some(words) and ink is some(lace) and result is some(set) {
+    identical(set.block, words)
+      and identical(set.placement, placement)
+      and has_room(words, set.size, placement, lace)
+  }
+
+  // No larger size would do, and the words are only left out if none would.
+  claim if block is some(words) and ink is some(lace) {
+    every size: Points {
+      if has_room(words, size, placement, lace) { result is some(set) and set.size >= size }
+    }
+  }
+
   Lettering.largest(try block, placement, try ink)
+}
+
+spec fn has_room(block: Block, size: Points, placement: Placement, ink: Footprint) -> Bool {
+  box = placement.centered(block.box * (F64(size) * (25.4 / 72.0)))
+  margins = placement.within_margins()
+  margins.low.x <= box.low.x
+    and box.high.x <= margins.high.x
+    and margins.low.y <= box.low.y
+    and box.high.y <= margins.high.y
+    and not ink.comes_within(3.0 * placement.units_per_mm, box)
 }
 
 fn Lettering.largest(block: Block, placement: Placement, ink: Footprint) -> Lettering? {

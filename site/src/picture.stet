@@ -20,6 +20,10 @@ pub data Print {
 
 // The block is the sheet's words, as they've been measured.
 pub fn Print.of(sheet: Sheet, block: Block?) -> Print {
+  claim identical(result.sheet, sheet) and result.has_paper
+  claim (result.placement is none) == (sheet.card.size == :free)
+  claim if sheet.card.size == :free { result.lettering is none }
+
   format = sheet.card.format() else return Print { sheet, frame: square(sheet) }
   ink = Footprint.of(sheet.visible())
   placement = Placement.of(sheet, ink, format)

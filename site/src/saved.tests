@@ -11,13 +11,13 @@ fn with_three_rings() -> Sheet {
   sheet.set_hidden(2, true)
   sheet.shape = Loop.cut(Shape.star.sketch(), 40)
   sheet.paper = :cream
-  sheet.card = Card {
+  sheet.set_card(Card {
     size: :letter,
     orientation: :sideways,
     margin: 25,
     words: " \"Hi\"\n\n🎂",
     ink: :rose,
-  }
+  })
 
   sheet
 }

@@ -51,7 +51,7 @@ pub const most_passes = 16
 pub type Sheet {
   pub shape: Loop,
   pub paper: Paper,
-  pub card: Card,
+  pub readonly card: Card,
   pub readonly passes: List<Pass>,
 }
   claim @passes.size <= 16
@@ -88,7 +88,18 @@ pub fn Sheet.add(edit self, pattern: Pattern, pen: Pen, is_hidden: Bool = false)
   if not @is_full() { @passes.push(Pass { id, pattern, pen, is_hidden }) }
 }
 
-pub fn Sheet.clear(edit self) { @passes.clear() }
+pub fn Sheet.clear(edit self) {
+  claim @passes.is_empty() and @card == old @card
+
+  @passes.clear()
+}
+
+pub fn Sheet.set_card(edit self, card: Card) {
+  claim @card == card
+  claim identical(@shape, old @shape) and identical(@passes, old @passes)
+
+  @card = card
+}
 
 pub fn Sheet.delete(edit self, id: Int) {
   claim @passes == old @passes.filter(pass => pass.id != id)

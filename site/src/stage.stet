@@ -21,7 +21,8 @@ live pen_in_wheel = if rolling.is_rolling {
 }
 
 // The example's tip would otherwise lie over the foot of its page.
-live page_reach = (layout.placement?.edge().reach() else 0.0) * if studio.is_example { 1.18 } else { 1.0 }
+live page_reach = (layout.placement?.edge().reach() else 0.0)
+  * if studio.is_example { 1.18 } else { 1.0 }
 
 // The view draws back, a notch at a time, whenever something would run off its edge.
 live ink_reach = studio.sheet.reach()
@@ -100,7 +101,9 @@ view Ink() {
       <Laps pattern={pass.pattern} count={dry_laps(pass, rolling.journey)}/>
     </Inked>
   }
-  if not bench.are_gears_lifted and bench.pattern is some(pattern) and not studio.sheet.shows(pattern) {
+  if not bench.are_gears_lifted
+      and bench.pattern is some(pattern)
+      and not studio.sheet.shows(pattern) {
     <Inked class="preview" pen={bench.pen} paper={@paper}><Laps pattern={pattern}/></Inked>
   }
 }

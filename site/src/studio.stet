@@ -114,7 +114,7 @@ pub fn set_words_ink(ink: Ink) { set_card(Card { ..@sheet.card, ink }) }
 fn set_card(card: Card, control: Control? = none) {
   if card == @sheet.card { return }
   begin_step(control)
-  @sheet.card = card
+  @sheet.set_card(card)
   save(control)
 }
 
