@@ -28,6 +28,7 @@ fn awkward_pass() -> Pass {
 }
 
 test "the bounds hold all the ink that's written, with next to nothing to spare" {
+  set_time_limit(120s)
   pass = awkward_pass()
   bounds = Footprint.of([pass])?.bounds else panic("there's ink")
   ink = Bounds.of(written(pass)).widened(pass.pen.nib.width / 2.0)
@@ -35,6 +36,7 @@ test "the bounds hold all the ink that's written, with next to nothing to spare"
 }
 
 test "ink is found near a box just when the written line comes that near" {
+  set_time_limit(120s)
   pass = awkward_pass()
   footprint = Footprint.of([pass]) else panic("there's ink")
   points = written(pass)

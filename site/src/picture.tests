@@ -1,11 +1,18 @@
 import crc
+import random
 import test_tabs { css }
+import ./card { Card, Orientation, PageSize }
 import ./example
-import ./helpers { attribute }
+import ./fit { Side }
+import ./helpers { attribute, numbers }
 import ./page_helpers {
   chosen_page, no_room, open_on_circle, open_on_dense_circle, open_on_tea_card, roll_wheel,
 }
-import ./print_helpers { download_png, download_svg, expect_ink, ink_of }
+import ./pattern { Pattern, Setup }
+import ./pens { Nib, Pen }
+import ./print_helpers { download_png, download_svg, expect_ink, ink_of, lines_of }
+import ./shapes { Shape }
+import ./sheet { Loop }
 
 // The version before pages gave these figures.
 test "a Free sheet's SVG is what it was, byte for byte" {
@@ -131,4 +138,66 @@ test "on Free, the words and the margin make no difference to a download" with t
   tab.type("Words", "Hi")
   tab.click("Free")
   expect (download_svg(tab), download_png(tab)) == before
+}
+
+// Two passes, each on a ring of its own, on any page.
+fn random_card(seed: Int) -> Sheet {
+  var rng = random.new(seed), sheet = example.sheet()
+  sheet.clear()
+  sheet.set_card(Card {
+    size: PageSize.all[1 + rng.below(4)],
+    orientation: Orientation.all[rng.below(2)],
+    margin: 5 + rng.below(21),
+  })
+
+  for _ in 0..2 {
+    sketch = Shape.all[rng.below(Shape.all.size)].sketch()
+    shift = Vector { x: F64(rng.below(80)), y: F64(rng.below(80)) }
+    shape = Loop.cut(sketch.map(point => point + shift), 20) catch _ { panic("it makes a ring") }
+    side = Side.all[rng.below(2)]
+    wheel = 8 + rng.below(min(20, shape.ring.wheels(side).size))
+    pattern =
+      Pattern.of(shape.ring, Setup { side, wheel, hole: 20 + rng.below(131) }) else panic("it fits")
+    sheet.add(pattern, Pen { ink: :gold, nib: Nib.all[rng.below(3)] })
+  }
+
+  sheet
+}
+
+test "by the SVG's text, no ink is in the margin, and words a point larger would crowd the lace" {
+  set_time_limit(120s)
+  seed = each(1..=24)
+  sheet = random_card(seed)
+  box = Vector { x: F64(seed), y: 1.2 * F64(1 + seed % 5) }
+  text = svg(Print.of(sheet, Block { lines: [], box }))
+  [width, height] = ["width", "height"].map(
+    name => numbers(attribute(text, name).replace("mm", ""))[0]
+  ) else panic("two sides")
+  (middle, margin) = (Vector { x: width, y: height } / 2.0, F64(sheet.card.margin))
+
+  ink = Bounds.of(ink_of(text).flat_map(pass => [pass.low, pass.high]))
+  expect ink.middle().distance_to(middle) < 0.1
+  expect margin <= min(ink.low.x, ink.low.y) <= margin + 0.5
+  expect ink.high.x <= width - margin and ink.high.y <= height - margin
+
+  lines = lines_of(text)
+  size = if text.contains("font-size") { numbers(attribute(text, "font-size"))[0] } else { 7.0 }
+  expect size == 7.0 or gap(lines, middle, box * size) >= 3.0
+  expect size == 48.0 or gap(lines, middle, box * (size + 1.0)) < 3.05
+}
+
+// The millimetres between the ink and a box whose size is in points.
+fn gap(lines: [print_helpers.Line], middle: Vector, box: Vector) -> F64 {
+  half = box * (25.4 / 144.0)
+  lines
+      .flat_map(
+        line => line.points.map(
+          point => Vector {
+            x: max(0.0, (point.x - middle.x).abs() - half.x),
+            y: max(0.0, (point.y - middle.y).abs() - half.y),
+          }.length() - line.reach
+        )
+      )
+      .min()
+    else panic("there's ink")
 }
