@@ -27,6 +27,11 @@ body {
   justify-content: space-between;
   gap: 8px 16px;
   margin-bottom: 14px;
+  contain: inline-size;
+}
+
+.masthead hgroup {
+  flex: 1 1 19rem;
 }
 
 .masthead h1 {
@@ -170,7 +175,7 @@ dialog h2 {
   }
 
   .toolbar {
-    flex: 1;
+    flex: 1 0 100%;
     justify-content: space-between;
   }
 

@@ -1,12 +1,18 @@
 .saving {
-  width: clamp(min(30rem, 100vw - 1.5rem), min(100dvh - 11rem, 100vw - 1.5rem), 60rem);
+  width: clamp(min(39rem, 100vw - 1.5rem), min(100dvh - 11rem, 100vw - 1.5rem), 60rem);
   max-width: none;
 }
 
-/* An upright page is narrowed, so that it's no taller than a square. */
+/* The picture is narrowed until it leaves the window room for the buttons. */
 .mount {
-  width: calc(100% * min(1, var(--proportions)));
+  --rest: 14.25rem;
+
+  width: min(100%, var(--proportions) * max(16rem, 100dvh - var(--rest)));
   margin-inline: auto;
+}
+
+.mount:has(+ .unset:not(:empty)) {
+  --rest: 16.5rem;
 }
 
 .print {

@@ -1,5 +1,5 @@
 import test_tabs { becomes_true, css, open_tab, wait }
-import ./page_helpers { open_on_circle, open_with_two_passes }
+import ./page_helpers { no_room, open_on_circle, open_with_two_passes }
 
 with test_tabs
 
@@ -88,4 +88,19 @@ test "the PNG is 2400 pixels square, and has more in it for each pass" {
   expect both.name == "lace.png" and both.body[1..4] == "PNG".bytes
   expect both.body.be32(16) == 2400 and both.body.be32(20) == 2400
   expect both.body.size > one.body.size > 200_000
+}
+
+test "an upright page and its warning leave the buttons in sight" {
+  tab = open_tab("/")
+  tab.click("Finish now")
+  tab.click("A6")
+  tab.type("Words", "Happy birthday")
+  tab.click("Save")
+  expect tab.texts(css(".saving .unset")) == [no_room]
+  for (width, height) in [(360, 740), (1024, 700), (1440, 900)] {
+    tab.resize(width, height)
+    wait(1s)
+    (dialog, button) = (tab.bounding_box(css(".saving")), tab.bounding_box("Download PNG"))
+    expect button.y + button.height < dialog.y + dialog.height < F64(height)
+  }
 }
