@@ -148,7 +148,5 @@ pub fn Choice.fitted_to(self, ring: Ring) -> Setup? {
     :exactly(wanted) => if ring.takes(side, wanted) { wanted } else { largest }
   }
 
-  // A shift of a whole petal would draw the same line again.
-  shift = @shift % Gearing { ring: ring.teeth, wheel }.petal_spacing()
-  Setup { side, wheel, hole: @hole, shift }
+  Setup { side, wheel, hole: @hole, shift: @shift }.wrapped_for(ring)
 }

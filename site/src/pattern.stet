@@ -15,6 +15,11 @@ pub type Shift = Int where 0 <= it < largest_wheel
 
 pub data Setup is Json { side: Side, wheel: WheelTeeth, hole: Hole, shift: Shift = 0 }
 
+// A shift of a whole petal would draw the same line again, so it wraps round.
+pub fn Setup.wrapped_for(self, ring: Ring) -> Setup {
+  Setup { ..self, shift: @shift % Gearing { ring: ring.teeth, wheel: @wheel }.petal_spacing() }
+}
+
 // There's no such thing as a pattern whose wheel is too large for its ring.
 pub type Pattern { pub readonly ring: Frozen<Ring>, pub readonly setup: Setup }
   claim fit.rolls_freely(@ring.stations, @setup.side, @setup.wheel)
@@ -25,6 +30,11 @@ pub fn Pattern.of(ring: Frozen<Ring>, setup: Setup) -> Pattern? {
   claim if result is some(pattern) { pattern.setup == setup and identical(pattern.ring, ring) }
 
   if ring.takes(setup.side, setup.wheel) { Pattern { ring, setup } } else { none }
+}
+
+// What the same wheel draws on another ring, if it fits there.
+pub fn Pattern.moved_to(self, ring: Frozen<Ring>) -> Pattern? {
+  Pattern.of(ring, @setup.wrapped_for(ring.value))
 }
 
 pub fn Pattern.gearing(self) -> Gearing {

@@ -44,6 +44,9 @@ pub fn Loop.faithful(sketch: [Vector], present: Smoothing) -> Loop? {
 // A pass has a ring of its own, so its ink stays when another ring is laid on the paper.
 pub data Pass { key id: Int, pattern: Pattern, pen: Pen, is_hidden: Bool = false }
 
+// Whether it shows, but round some other ring than this.
+fn Pass.strays_from(self, ring: Frozen<Ring>) -> Bool { not @is_hidden and @pattern.ring != ring }
+
 // More than this are slow to draw, and hide each other.
 pub const most_passes = 16
 
@@ -131,6 +134,19 @@ pub fn Sheet.restack(edit self, id: Int, over: Int?) {
   pass = @passes.remove(@place_of(id) else return)
   below = @passes.find_where(other => other.id == over) else -1
   @passes.insert(below + 1, pass)
+}
+
+// The visible passes that aren't on the ring that's lying on the paper.
+pub fn Sheet.strays(self) -> List<Pass> { @passes.filter(pass => pass.strays_from(@shape.ring)) }
+
+// Draws the strays again round that ring. One whose wheel doesn't fit it stays as it is.
+pub fn Sheet.move_lace(edit self) {
+  ring = @shape.ring
+  for edit pass in @passes {
+    if pass.strays_from(ring) and pass.pattern.moved_to(ring) is some(moved) {
+      pass.pattern = moved
+    }
+  }
 }
 
 fn Sheet.place_of(self, id: Int) -> Size? { @passes.find_where(pass => pass.id == id) }
