@@ -44,6 +44,11 @@ pub fn roll_to_the_end(tab: BrowserTab) {
 // Lays a gold pass of 5 laps inside the circle, and then a bold blue one of 8 laps outside it.
 pub fn open_with_two_passes() -> BrowserTab {
   tab = open_on_circle()
+  roll_two_passes(tab)
+  tab
+}
+
+pub fn roll_two_passes(tab: BrowserTab) {
   tab.type("Teeth", "30")
   tab.click("Gold ink")
   roll_to_the_end(tab)
@@ -52,7 +57,6 @@ pub fn open_with_two_passes() -> BrowserTab {
   tab.click("Sky ink")
   tab.click("Bold")
   roll_to_the_end(tab)
-  tab
 }
 
 pub fn keep_sheet(tab: BrowserTab) {

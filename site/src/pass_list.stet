@@ -30,6 +30,9 @@ pub view PassList() {
         view row(pass) { <PassRow pass={pass}/> }
       </Sortable>
     }
+    <button disabled={not studio.can_move_lace} on.click={studio.move_lace()}>
+      "Move lace to this ring"
+    </button>
   </section>
 }
 

@@ -10,7 +10,7 @@ import ./pattern { Pattern }
 import ./pens { Ink, Paper, Pen }
 import ./rolling
 import ./saved { SavedSheet }
-import ./sheet { Loop, Sheet }
+import ./sheet { Loop, Pass, Sheet }
 import ./vector { Vector }
 
 var example = example.sheet()
@@ -36,6 +36,7 @@ var last_control: Control? = none
 pub live ring = @sheet.shape.ring
 pub live can_undo = @history.can_undo()
 pub live can_redo = @history.can_redo()
+pub live can_move_lace = not @sheet.strays().is_empty()
 
 pub live is_example = @sheet.passes == @example.passes
 
@@ -132,6 +133,23 @@ pub fn roll(pattern: Pattern, pen: Pen) {
   }
 
   rolling.start(@sheet.passes.last() else return)
+}
+
+pub fn move_lace() {
+  stray_count = @sheet.strays().size
+  change(it => it.move_lace())
+  left_behind = @sheet.strays()
+  toasts.show("Moved {(stray_count - left_behind.size).with_noun("pass", "passes")}.")
+  if not left_behind.is_empty() {
+    toasts.show(why_left_behind(left_behind), kind: :warning, duration: 10s)
+  }
+}
+
+// It names the wheels as the list of passes does, from the top down.
+fn why_left_behind(passes: [Pass]) -> Text {
+  wheels = passes.reversed().map(pass => "{pass.pattern.setup.wheel} {pass.pattern.setup.side.name}")
+  reason = if passes.size == 1 { "its wheel is" } else { "their wheels are" }
+  "{passes.size.with_noun("pass", "passes")} stayed behind, since {reason} too large for this ring: {wheels.join(", ")}."
 }
 
 pub fn replace(sheet: Sheet) { change(it => it = sheet) }
