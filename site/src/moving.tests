@@ -1,7 +1,10 @@
 // Moving the lace to the ring that's on the table.
 import test_tabs { BrowserTab, css, open_tab, wait }
-import ./page_helpers { open_on_circle, open_with_two_passes, roll_two_passes, roll_wheel }
-import ./print_helpers { download_svg }
+import ./page_helpers {
+  blue_pass, chosen_page, gold_pass, inked, keep_sheet, open_on_circle, open_with_two_passes,
+  ring_teeth, roll_to_the_end, roll_two_passes, roll_wheel, words_outcome,
+}
+import ./print_helpers { download_svg, expect_ink, ink_of }
 
 with test_tabs
 
@@ -84,4 +87,119 @@ test "if no wheel fits, nothing changes, and there's no step to undo" {
   expect tab.is_visible("Resume")
   tab.click("Undo")
   expect listed(tab) == ["36 inside 156 · 3 laps"]
+}
+
+test "a border follows the Frame when the card is turned sideways, and so do the fit and the words" {
+  set_time_limit(120s)
+  tab = open_tab("/")
+  tab.click("A6")
+  tab.click("Frame")
+  roll_wheel(tab, 23, 100)
+  tab.type("Words", "Happy Birthday")
+  tab.click("Sideways")
+  upright = ink_of(download_svg(tab))[0]
+  expect upright.low.x.is_near(45.7, 0.5) and upright.high.x.is_near(102.3, 0.5)
+  tab.click("Frame")
+  size_before = words_size(tab)
+  expect move_lace(tab) == ["Moved 1 pass."]
+  expect listed(tab) == ["23 inside 204 · 23 laps"]
+  expect_ink(ink_of(download_svg(tab))[0], (11.0, 137.0), (11.0, 94.0), within: 1.0)
+  expect words_size(tab) > 2 * size_before
+  expect chosen_page(tab) == "Sideways A6 10 mm" and tab.value("Words") == "Happy Birthday"
+}
+
+fn words_size(tab: BrowserTab) -> Int {
+  words_outcome(tab).words().list()[2].to_int() else panic("the words are set")
+}
+
+test "a Shift beyond the slider's end wraps round" {
+  set_time_limit(120s)
+  tab = open_on_circle()
+  tab.type("Teeth", "26")
+  tab.type("Shift", "13")
+  roll_to_the_end(tab)
+  expect listed(tab) == ["26 inside 156 · 1 lap"]
+  tab.click("Oval")
+  tab.click(move)
+  expect listed(tab) == ["26 inside 168 · 13 laps"]
+  by_hand = open_afresh_on_oval()
+  by_hand.type("Teeth", "26")
+  by_hand.type("Shift", "1")
+  roll_to_the_end(by_hand)
+  expect download_svg(tab) == download_svg(by_hand)
+}
+
+test "a move is one step apart from Smoothing's, outlasts a reload, and reaches another tab" {
+  tab = open_tab("/")
+  tab.click("Star")
+  roll_wheel(tab, 28, 88)
+  first_line = tab.attribute(css(".pass path"), "d")
+  second = open_tab("/")
+  tab.type("Smoothing", "50")
+  expect listed(tab) == ["28 inside 168 · 1 lap"]
+  tab.click(move)
+  expect listed(tab) == ["28 inside 156 · 7 laps"]
+  tab.click("Undo")
+  expect listed(tab) == ["28 inside 168 · 1 lap"] and tab.value("Smoothing") == "50"
+  expect tab.attribute(css(".pass path"), "d") == first_line and tab.is_enabled(move)
+  tab.click("Redo")
+  tab.reload()
+  wait(100ms)
+  expect listed(tab) == ["28 inside 156 · 7 laps"] and tab.is_disabled(move)
+  expect listed(second) == ["28 inside 156 · 7 laps"] and second.is_disabled(move)
+  expect inked(tab) == ["#ffd166 1.4 7"] and inked(second) == inked(tab)
+}
+
+test "a rolling pass is completed, and the controls and the album stay as they are" {
+  set_time_limit(120s)
+  tab = open_with_two_passes()
+  keep_sheet(tab)
+  tab.click("Oval")
+  tab.type("Teeth", "21")
+  tab.click("Lime ink")
+  tab.click("Roll")
+  expect tab.is_visible("Pause")
+  tab.click(move)
+  expect tab.is_visible("Moved 2 passes.")
+  expect inked(tab) == [gold_pass, "#6cb4ff 2.6 4", "#b4e86e 2.6 1"]
+  expect tab.is_visible("Replay") and tab.count(css(".wet path")) == 0
+  expect tab.value("Teeth") == "21" and tab.attribute("Outside", "aria-pressed") == "true"
+  expect tab.attribute("Lime ink", "aria-pressed") == "true"
+
+  tab.click("Album")
+  wait(1s)
+  expect tab.count(css(".cleared li")) == 0 and tab.count(css(".kept li")) == 1
+  tab.click("Open sheet 1")
+  expect listed(tab) == ["32 outside 156 · 8 laps", "30 inside 156 · 5 laps"]
+  expect ring_teeth(tab) == "156 teeth" and tab.is_disabled(move)
+}
+
+test "a wheel, a pen and lifted gears that no pass has used are left as they are" {
+  tab = open_with_two_passes()
+  tab.click("Oval")
+  tab.type("Teeth", "17")
+  tab.click("Rose ink")
+  tab.click("Lift the gears")
+  tab.click(move)
+  expect inked(tab) == [gold_pass, "#6cb4ff 2.6 4"]
+  expect tab.value("Teeth") == "17" and tab.attribute("Rose ink", "aria-pressed") == "true"
+  expect tab.attribute("Lift the gears", "aria-pressed") == "true"
+}
+
+test "Ctrl+Z undoes every moved pass at once, though the pressed button is now disabled" {
+  tab = open_with_two_passes()
+  tab.click("Oval")
+  tab.press_in(move, "enter")
+  expect tab.is_disabled(move)
+  tab.press("control+z")
+  expect inked(tab) == [gold_pass, blue_pass] and ring_teeth(tab) == "168 teeth"
+}
+
+test "a new loop clears the example's lace, unless that has been moved" {
+  tab = open_tab("/")
+  tab.type("Smoothing", "50")
+  is_moved = each(false, true)
+  if is_moved { expect move_lace(tab) == ["Moved 4 passes."] }
+  tab.click("Oval")
+  expect listed(tab).size == if is_moved { 4 } else { 0 }
 }
