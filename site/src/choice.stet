@@ -1,7 +1,7 @@
 // Suggests wheels, and fits what someone has asked for to the ring that they have now.
 import ./fit { Side }
 import ./gearing { Gearing, WheelTeeth }
-import ./pattern { Hole, Setup, Shift }
+import ./pattern { Hole, Pattern, Setup, Shift }
 import ./ring { Ring }
 
 pub table Density | label: Str {
@@ -149,4 +149,19 @@ pub fn Choice.fitted_to(self, ring: Ring) -> Setup? {
   }
 
   Setup { side, wheel, hole: @hole, shift: @shift }.wrapped_for(ring)
+}
+
+// A moved pattern is the one that's set out by asking for its side, wheel, hole and shift there.
+pub proof fn moving_is_like_rolling(pattern: Pattern, ring: Frozen<Ring>) {
+  spec was = pattern.setup
+  spec asked = Choice {
+    side: was.side,
+    wheel: :exactly(was.wheel),
+    hole: was.hole,
+    shift: was.shift,
+  }
+
+  claim if pattern.moved_to(ring) is some(moved) {
+    asked.fitted_to(ring.value) is some(setup) and Pattern.of(ring, setup) == moved
+  }
 }

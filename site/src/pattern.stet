@@ -17,6 +17,8 @@ pub data Setup is Json { side: Side, wheel: WheelTeeth, hole: Hole, shift: Shift
 
 // A shift of a whole petal would draw the same line again, so it wraps round.
 pub fn Setup.wrapped_for(self, ring: Ring) -> Setup {
+  claim result == Setup { ..self, shift: @shift % ring.teeth.gcd(@wheel) }
+
   Setup { ..self, shift: @shift % Gearing { ring: ring.teeth, wheel: @wheel }.petal_spacing() }
 }
 
@@ -34,6 +36,11 @@ pub fn Pattern.of(ring: Frozen<Ring>, setup: Setup) -> Pattern? {
 
 // What the same wheel draws on another ring, if it fits there.
 pub fn Pattern.moved_to(self, ring: Frozen<Ring>) -> Pattern? {
+  claim (result is not none) == ring.takes(@setup.side, @setup.wheel)
+  claim if result is some(moved) {
+    identical(moved.ring, ring) and moved.setup == @setup.wrapped_for(ring.value)
+  }
+
   Pattern.of(ring, @setup.wrapped_for(ring.value))
 }
 

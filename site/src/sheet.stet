@@ -137,16 +137,38 @@ pub fn Sheet.restack(edit self, id: Int, over: Int?) {
 }
 
 // The visible passes that aren't on the ring that's lying on the paper.
-pub fn Sheet.strays(self) -> List<Pass> { @passes.filter(pass => pass.strays_from(@shape.ring)) }
+pub fn Sheet.strays(self) -> List<Pass> {
+  claim result == @passes.filter(pass => not pass.is_hidden and pass.pattern.ring != @shape.ring)
+
+  @passes.filter(pass => pass.strays_from(@shape.ring))
+}
 
 // Draws the strays again round that ring. One whose wheel doesn't fit it stays as it is.
 pub fn Sheet.move_lace(edit self) {
+  // No pass is lost or put out of order, and nothing changes but the lines that they draw.
+  claim identical(self, Sheet { ..old self, passes: @passes }) and @passes.size == old @passes.size
+  claim every index, was in old @passes {
+    @passes[index] == Pass { ..was, pattern: @passes[index].pattern }
+  }
+
+  claim every index, was in old @passes {
+    if was.is_hidden or was.pattern.ring == @shape.ring or not fits(was, @shape.ring) {
+      identical(@passes[index], was)
+    } else {
+      @passes[index].pattern == was.pattern.moved_to(@shape.ring)
+    }
+  }
+
   ring = @shape.ring
   for edit pass in @passes {
     if pass.strays_from(ring) and pass.pattern.moved_to(ring) is some(moved) {
       pass.pattern = moved
     }
   }
+}
+
+spec fn fits(pass: Pass, ring: Frozen<Ring>) -> Bool {
+  ring.takes(pass.pattern.setup.side, pass.pattern.setup.wheel)
 }
 
 fn Sheet.place_of(self, id: Int) -> Size? { @passes.find_where(pass => pass.id == id) }

@@ -147,7 +147,8 @@ pub fn move_lace() {
 
 // It names the wheels as the list of passes does, from the top down.
 fn why_left_behind(passes: [Pass]) -> Text {
-  wheels = passes.reversed().map(pass => "{pass.pattern.setup.wheel} {pass.pattern.setup.side.name}")
+  wheels =
+    passes.reversed().map(pass => "{pass.pattern.setup.wheel} {pass.pattern.setup.side.name}")
   reason = if passes.size == 1 { "its wheel is" } else { "their wheels are" }
   "{passes.size.with_noun("pass", "passes")} stayed behind, since {reason} too large for this ring: {wheels.join(", ")}."
 }
