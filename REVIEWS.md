@@ -6,8 +6,8 @@
 
 All of it was on the built page, in Chromium.
 
-- **Moving lace:** 2,400 random steps with 229 moves, among hiding, Undo, Redo, Smoothing and reloads. Each move was compared with a separate model, as were the button, its message and the laps. Two passes stayed behind that the model would have moved, both at the very limit of what fits.
-- **Loops:** 126 strokes, including stars, narrow necks, thin Cs, scribbles and loops drawn twice round. None took over half a second, and the page warned wherever a shape was lost.
+- **Moving lace:** 2,400 random steps with 229 moves, among hiding, Undo, Redo, Smoothing and reloads. Each move was compared with a separate model, as were the button, its message and the laps. The only difference was that a wheel twice stayed behind which the model would have moved. On the borrowed shapes, the page's largest wheel is sometimes one tooth smaller than the model's, and never larger.
+- **Loops:** 123 strokes, including stars, narrow necks, thin Cs, scribbles and loops drawn twice round. None took over half a second, and the page warned wherever a shape was lost.
 - **Wheels:** the suggestions, the laps and the closing of the line, on both sides of all eight shapes at three Smoothings.
 - **Cards:** the margins and the 3 mm round the words, measured in the pixels of 22 cards' PNGs and SVGs. Also markup, Hebrew, Arabic, emoji, stacked accents, an input method, and typing past the limits in mid-text.
 - **Saved work:** two tabs, Back, a frozen tab, a killed browser, full storage, double clicks, and closing Save while it's at work. With 16 dense passes on A4, nothing took over 2 seconds.
