@@ -24,3 +24,28 @@ README.md says that a control character in the words is set as �. Paste U+007F
 4. **Looking at the oldest cleared sheet can lose it.** Roll and clear five sheets, and roll a sixth. Open the oldest cleared one, press Undo to go back, and reload. That one is gone. This follows the rule that a sixth pushes out the oldest, though README.md also says that opening a cleared sheet leaves it in the list.
 
 README.md's own question, about a wheel that's too large for the new ring, is still open. The page does what README.md says there, and loses nothing.
+
+## 2027-01-09, at 16654c5: a second look, and no bug that would hurt a user
+
+### What was tried
+
+This looked where the review above didn't. It was on the released page in Chromium, except for the cutting, which went through `stet eval`.
+
+- **The screen against the sheet:** 4,182 random steps. After each, the sliders agreed with their readings, and each finished pass had the ink and laps that the list gives, closed, and lay on the table. Along the way, the sheet came back the same from reloads, from runs of Undo and Redo, and from Clear and reopening. The SVG had the table's own paths and words.
+- **Touch and small screens:** five sizes from 320 × 568 to 720 × 1024, where every control can be reached. Also a second finger, a cancelled touch, turning the wheel home by hand, and restacking by finger, mouse and keyboard.
+- **Keys and the mouse:** the shortcuts in sliders, selects and dialogs, with Caps Lock and on a Russian layout. Also the browser's own Undo in Words, invisible characters there, a right click in mid-stroke, and letting go outside the window.
+- **Cutting:** all 24 Smoothings on 600 shaky loops, and on Frame and Oval for every page and Margin. None was refused or left without a wheel. 2,000 loops that were drawn 1.3 to 3.2 times round each kept over 70% of their area.
+- **The smallest ring:** PNGs of six extreme wheels on 48 teeth, including one that draws a straight line and one that's larger than the ring.
+- **The album:** 200 kept cards of 8 passes, with which loading, Keep, Clear and Album each took under a second. Also removing five sheets and putting them all back, storage that's blocked, storage that fills and is then freed, and plain HTTP.
+- **Older versions:** sheets saved and kept by builds of ba116e2 and 75e3ac7 open in this one, are still Kept, and give the same SVG byte for byte.
+
+### One slip
+
+README.md says that Undo lasts until a reload, or until another tab changes the sheet. It also stops at 200 steps, which isn't said anywhere. Roll a pass, press Clear, and change the paper 205 times: Undo goes off before the pass is back. Few will ever meet this.
+
+### For the owner to decide
+
+These follow the four above, which are still open.
+
+5. **On a phone, trying to scroll can replace a hand-drawn ring.** At 390 × 844, draw a loop, roll a pass, and scroll down to the controls. The paper stays over the top 43% of the screen. Swipe 200 pixels up it, with a bow of 10, as a thumb does. The ring becomes one of 48 teeth, and the page says only "Part of that loop was too thin to keep." Undo is then 600 pixels off the screen. The lace stays, but after a reload nothing puts its ring back on the table, so no more can be rolled on it. Should so open a stroke count as a loop, or should a pass be able to give its ring back?
+6. **Moving lace there and back can undo a weave.** On the Circle, roll 26 teeth inside in Gold, and again in Sky with Shift 12. Borrow Oval, and move the lace. Both Shifts are now 0, so Sky lies exactly over Gold, and the page says only "Moved 2 passes." Borrow Circle and move it again, and they're still one line. Undo mends it, and the ticket does ask for the wrap. Should the page say when a move makes two passes alike?
