@@ -25,6 +25,20 @@ pub fn draw(tab: BrowserTab, points: [Vector]) {
   tab.pointer_up()
 }
 
+// These points are shares of the table's width and height, whatever part of the paper it shows.
+pub fn begin_stroke_on_screen(tab: BrowserTab, shares: [Vector]) {
+  width = tab.bounding_box(css("#stage")).width
+  for index, share in shares {
+    tab.point_at(css("#stage"), share.x * width, share.y * width)
+    if index == 0 { tab.pointer_down() }
+  }
+}
+
+pub fn draw_on_screen(tab: BrowserTab, shares: [Vector]) {
+  begin_stroke_on_screen(tab, shares)
+  tab.pointer_up()
+}
+
 pub fn ring_teeth(tab: BrowserTab) -> Text { tab.texts(css("#ring-teeth")).join("") }
 
 // The circle has 156 teeth and a radius of 312.
