@@ -2,6 +2,7 @@
 import random
 import test_tabs { BrowserTab, css, open_tab }
 import ./card { Card, Orientation, PageSize }
+import ./example
 import ./helpers { ellipse, polygon }
 import ./page_helpers {
   begin_stroke_on_screen, draw, draw_on_screen, inked, open_on_circle, open_on_dense_circle,
@@ -119,4 +120,14 @@ test "with no lace of someone's own showing, no page changes what a stroke gives
 
     expect outcome(on_page, shares) == outcome(on_free, shares)
   }
+}
+
+test "the example's paused wheel is still held where it shows on a page" {
+  set_time_limit(120s)
+  tab = open_tab("/")
+  tab.click("Pause")
+  choose_a6(tab, 25)
+  pattern = example.sheet().passes[3].pattern
+  draw(tab, [0, 40, 80].map(steps => pattern.pose(steps).hub))
+  expect tab.attribute(css("progress"), "value") == "80" and ring_teeth(tab) == "168 teeth"
 }

@@ -4,6 +4,7 @@ import ./outline
 import ./rolling
 import ./studio
 import ./vector { Vector }
+import ./viewport
 
 // Anything shorter is a click, and not an attempt at a loop.
 const shortest_attempt = 30.0
@@ -13,9 +14,11 @@ const grip_margin = 25.0
 
 var pointer: Int? = none
 var holds_wheel = false
-pub var stroke: List<Vector> = []
 
-pub live is_drawing = @stroke.size > 1
+// The spots on the table that the stroke has gone through so far.
+pub var trail: List<Vector> = []
+
+pub live is_drawing = @trail.size > 1
 
 // The wheel can only be held while it's paused. Otherwise it would catch the loops that people
 // begin at the top of the ring, where it waits.
@@ -27,25 +30,29 @@ fn is_on_wheel(point: Vector) -> Bool {
   pattern.pose(journey.run.steps).hub.distance_to(point) <= pattern.wheel_radius() + grip_margin
 }
 
+fn on_paper(spot: Vector) -> Vector { spot * viewport.half_width }
+fn in_stroke(spot: Vector) -> Vector { spot * viewport.stroke_half_width }
+
 pub fn press(id: Int, at: Vector) {
   if @pointer is not none and @pointer != id { return }
   @pointer = id
-  @holds_wheel = @can_turn_wheel and is_on_wheel(at)
-  @stroke = if @holds_wheel { [] } else { [at] }
+  @holds_wheel = @can_turn_wheel and is_on_wheel(on_paper(at))
+  @trail = if @holds_wheel { [] } else { [at] }
 }
 
 pub fn move(id: Int, to: Vector) {
   if @pointer != id { return }
   if @holds_wheel and rolling.journey is some(journey) {
-    rolling.roll(journey.pass.pattern.steps_toward(to, journey.run.steps))
-  } else if @stroke.last() is some(last) and last.distance_to(to) >= 3.0 {
-    @stroke.push(to)
+    rolling.roll(journey.pass.pattern.steps_toward(on_paper(to), journey.run.steps))
+  } else if @trail.last() is some(last) and in_stroke(last).distance_to(in_stroke(to)) >= 3.0 {
+    @trail.push(to)
   }
 }
 
 pub fn lift(id: Int) {
   if @pointer != id { return }
-  if outline.perimeter(@stroke) >= shortest_attempt { studio.draw_loop(@stroke) }
+  stroke = @trail.map(spot => in_stroke(spot))
+  if outline.perimeter(stroke) >= shortest_attempt { studio.draw_loop(stroke) }
   let_go()
 }
 
@@ -56,5 +63,5 @@ pub fn interrupt(id: Int) {
 pub fn let_go() {
   @pointer = none
   @holds_wheel = false
-  @stroke = []
+  @trail = []
 }

@@ -11,6 +11,7 @@ import ./placement { Placement }
 import ./rolling
 import ./studio
 import ./vector { Bounds, Vector }
+import ./viewport
 
 live paper = studio.sheet.paper
 
@@ -20,21 +21,15 @@ live pen_in_wheel = if rolling.is_rolling {
   bench.pen
 }
 
-// The example's tip would otherwise lie over the foot of its page.
-live page_reach = (layout.placement?.edge().reach() else 0.0)
-  * if studio.is_example { 1.18 } else { 1.0 }
-
-// The view draws back, a notch at a time, whenever something would run off its edge.
-live ink_reach = studio.sheet.reach()
-live reach = max(max(@ink_reach, @page_reach), bench.pattern?.wheel_bounds().reach() else 0.0)
-live half_width = max(500.0, ((@reach + 20.0) / 50.0).ceil() * 50.0)
+live half_width = viewport.half_width
 live view_box = "{-@half_width} {-@half_width} {2.0 * @half_width} {2.0 * @half_width}"
 
 // A drag goes on past the paper's edge, but what it draws stays on the paper.
-fn on_paper(event: PointerEvent) -> Vector {
-  x = (2.0 * event.x / event.width - 1.0).clamp(-1.0, 1.0)
-  y = (2.0 * event.y / event.height - 1.0).clamp(-1.0, 1.0)
-  Vector { x, y } * @half_width
+fn spot_of(event: PointerEvent) -> Vector {
+  Vector {
+    x: (2.0 * event.x / event.width - 1.0).clamp(-1.0, 1.0),
+    y: (2.0 * event.y / event.height - 1.0).clamp(-1.0, 1.0),
+  }
 }
 
 pub view Stage() {
@@ -47,8 +42,8 @@ pub view Stage() {
     style.background-color={@paper.color}
     role="group"
     aria-label="Paper with a ring of {studio.ring.teeth} teeth. Drag on it to draw a new loop."
-    on.pointerdown={if event.button == 0 { hand.press(event.id, on_paper(event)) }}
-    on.pointermove={hand.move(event.id, on_paper(event))}
+    on.pointerdown={if event.button == 0 { hand.press(event.id, spot_of(event)) }}
+    on.pointermove={hand.move(event.id, spot_of(event))}
     on.pointerup={hand.lift(event.id)}
     on.pointercancel={hand.interrupt(event.id)}
   >
@@ -74,7 +69,7 @@ pub view Stage() {
       }
     </svg>
     if hand.is_drawing {
-      <Stroke points={hand.stroke}/>
+      <Stroke points={hand.trail.map(spot => spot * @half_width)}/>
     } else if hand.can_turn_wheel {
       <p class="tip">"Drag the wheel clockwise to turn it by hand"</p>
     } else if studio.is_example {
