@@ -1,5 +1,5 @@
 import math { tau }
-import test_tabs { BrowserTab, css, wait }
+import test_tabs { BrowserTab, css, open_tab, wait }
 import ./helpers { ellipse, points_on, polygon }
 import ./page_helpers { begin_stroke, draw, laps, move_along, open_on_circle, pixels, ring_teeth }
 import ./vector { Bounds }
@@ -42,6 +42,37 @@ test "a line or a speck is refused with advice, and a click does nothing" {
   draw(tab, ellipse(20.0, 20.0, count: 8))
   expect tab.is_visible("That loop is too small for teeth. Draw a bigger one.")
   expect ring_teeth(tab) == "156 teeth"
+}
+
+const not_a_loop = "That's a line, not a loop. Bring it back toward where it began."
+
+test "a swipe up a phone's paper leaves the ring and its lace alone" {
+  set_time_limit(120s)
+  tab = open_tab("/")
+  tab.resize(390, 844)
+  stage = css("#stage")
+  tab.finger_down(stage, 180.0, 280.0)
+  for step in 1..=10 {
+    share = F64(step) / 10.0
+    tab.finger_move(stage, 180.0 + 40.0 * share * (1.0 - share), 280.0 - 200.0 * share)
+  }
+
+  tab.finger_up()
+  expect ring_teeth(tab) == "168 teeth" and tab.count(css(".pass")) == 4
+  expect tab.is_visible(not_a_loop) and tab.count(css(".toast")) == 1
+  expect tab.is_disabled("Undo") and tab.is_visible("Pause")
+}
+
+// Their ends are 77%, 73% and 64% of their lengths apart.
+test "a wide V is a line, but a narrower one and a half circle make rings" {
+  set_time_limit(120s)
+  tab = open_on_circle()
+  draw(tab, polygon([(-310, -126), (0, 127), (310, -126)]))
+  expect ring_teeth(tab) == "156 teeth" and tab.is_visible(not_a_loop)
+  draw(tab, polygon([(-290, -140), (0, 135), (290, -140)]))
+  expect ring_teeth(tab) == "84 teeth"
+  draw(tab, ellipse(300.0, 300.0, count: 40)[..21])
+  expect ring_teeth(tab) == "120 teeth"
 }
 
 test "Escape abandons a stroke" {
