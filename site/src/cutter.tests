@@ -158,6 +158,37 @@ test "a stroke that can't be a ring is refused" {
   expect cut([], usual_smoothing) fails Flaw.too_thin
 }
 
+type Degrees = Int where 0 <= it <= 360
+type Stride = Int where 1 <= it <= 50
+
+// Twenty strides, each at its own angle in degrees.
+fn walk(stride: Stride, heading: fn(Int) -> F64) -> List<Vector> {
+  var stroke: List<Vector> = [Vector {}]
+  for step in 0..20 {
+    stroke.push(stroke[step] + Vector.at_angle(heading(step).to_radians()) * F64(stride))
+  }
+
+  stroke
+}
+
+fn is_called_a_line(stroke: [Vector]) -> Bool {
+  _ = closed(stroke) catch flaw { return flaw.advice.starts_with("That's a line, not a loop.") }
+  false
+}
+
+// An arc's ends are three quarters of its length apart when it turns through 146.4 degrees, and a
+// zigzag's are when its legs are 82.8 degrees from each other.
+test "an arc or a zigzag of any size is called a line just when it's too open" (
+  stride: Stride,
+  bend: Degrees,
+  facing: Degrees,
+) {
+  arc = walk(stride, step => F64(facing) + F64(bend * step) / 20.0)
+  expect is_called_a_line(arc) == (bend <= 146)
+  zigzag = walk(stride, step => F64(facing + bend * (step % 2)))
+  expect is_called_a_line(zigzag) == (bend <= 82 or bend >= 278)
+}
+
 test "loops at the extremes still make rings" {
   expect cut(closed(ellipse(40.0, 40.0)), 60).teeth == 48
   expect cut(closed(ellipse(1500.0, 1500.0)), 14).teeth == 360
