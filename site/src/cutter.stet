@@ -8,6 +8,9 @@ import ./vector { Bounds, Vector }
 const shortest_stroke = 200.0
 const least_area = 4000.0
 
+// A loop's ends may be this share of its drawn length apart.
+const widest_gap = 0.75
+
 // No ring reaches further than this from the middle of the paper.
 const furthest_reach = 800.0
 
@@ -23,6 +26,7 @@ pub const smoothing_step = 2
 const furthest_stray = 150.0
 
 pub table Flaw | advice: Str {
+  too_open     | "That's a line, not a loop. Bring it back toward where it began."
   too_small    | "That loop is too small for teeth. Draw a bigger one."
   too_thin     | "That loop is too thin for a ring. Give it more room inside."
   tangled      | "That loop is too tangled to cut. Try a simpler one."
@@ -31,6 +35,7 @@ pub table Flaw | advice: Str {
 // The stroke as a closed loop that doesn't cross itself. Its points are on whole units, which are
 // finer than a hand can draw, and short to save.
 pub fn closed(stroke: [Vector]) -> List<Vector> {
+  if is_a_line(stroke) { fail Flaw.too_open }
   if outline.perimeter(stroke) < shortest_stroke { fail Flaw.too_small }
   sketch = outline.untangled(outline.spaced(stroke, 8.0))
   if outline.area(sketch).abs() < least_area {
@@ -42,6 +47,13 @@ pub fn closed(stroke: [Vector]) -> List<Vector> {
   }
 
   sketch.map(point => Vector { x: point.x.round(), y: point.y.round() })
+}
+
+fn is_a_line(stroke: [Vector]) -> Bool {
+  if stroke.is_empty() { return false }
+  var drawn = 0.0
+  for index in 1..stroke.size { drawn += stroke[index - 1].distance_to(stroke[index]) }
+  stroke[0].distance_to(stroke[stroke.size - 1]) > widest_gap * drawn
 }
 
 pub fn cut(sketch: [Vector], smoothing: Smoothing) -> Ring { ring_on(rim_for(sketch, smoothing)) }

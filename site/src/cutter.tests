@@ -154,8 +154,15 @@ test "a stroke that can't be a ring is refused" {
   expect closed([]) fails Flaw.too_small
   expect closed(polygon([(5, 5)])) fails Flaw.too_small
   expect closed(ellipse(33.0, 33.0)) fails Flaw.too_small
-  expect closed(polygon([(-300, 0), (300, 0)])) fails Flaw.too_thin
+  expect closed(polygon([(-300, 0), (300, 0)])) fails Flaw.too_open
+  expect closed(polygon([(-300, 0), (300, 0), (-290, 0)])) fails Flaw.too_thin
   expect cut([], usual_smoothing) fails Flaw.too_thin
+}
+
+// It runs 700 out and 100 back, so its ends are 600 apart.
+test "a stroke whose ends are just three quarters of its length apart isn't called a line" {
+  expect closed(polygon([(0, 0), (700, 0), (600, 0)])) fails Flaw.too_thin
+  expect closed(polygon([(0, 0), (700, 0), (601, 0)])) fails Flaw.too_open
 }
 
 type Degrees = Int where 0 <= it <= 360
@@ -172,7 +179,7 @@ fn walk(stride: Stride, heading: fn(Int) -> F64) -> List<Vector> {
 }
 
 fn is_called_a_line(stroke: [Vector]) -> Bool {
-  _ = closed(stroke) catch flaw { return flaw.advice.starts_with("That's a line, not a loop.") }
+  _ = closed(stroke) catch flaw { return flaw == :too_open }
   false
 }
 

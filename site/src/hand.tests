@@ -8,6 +8,8 @@ with test_tabs
 
 const circle = ellipse(195.0, 195.0, count: 24)
 
+const not_a_loop = "That's a line, not a loop. Bring it back toward where it began."
+
 // A ring of 96 teeth has a radius of 192, and its teeth stand 2.7 to each side of that.
 test "a loop grows teeth where it was drawn" {
   tab = open_on_circle()
@@ -33,18 +35,19 @@ test "a loop that's left open, drawn backward or overshot still makes its ring" 
   expect ring_teeth(tab) == "96 teeth"
 }
 
-test "a line or a speck is refused with advice, and a click does nothing" {
+test "a line, a sliver or a speck is refused with advice, and a click does nothing" {
   tab = open_on_circle()
   draw(tab, polygon([(0, 0)]))
+  draw(tab, polygon([(0, 0), (5, 0), (10, 0)]))
   expect tab.count(css(".toast")) == 0
   draw(tab, polygon([(-300, 0), (0, 0), (300, 0)]))
+  expect tab.is_visible(not_a_loop) and tab.count(css(".toast")) == 1
+  draw(tab, polygon([(-300, 0), (300, 0), (-290, 0)]))
   expect tab.is_visible("That loop is too thin for a ring. Give it more room inside.")
   draw(tab, ellipse(20.0, 20.0, count: 8))
   expect tab.is_visible("That loop is too small for teeth. Draw a bigger one.")
   expect ring_teeth(tab) == "156 teeth"
 }
-
-const not_a_loop = "That's a line, not a loop. Bring it back toward where it began."
 
 test "a swipe up a phone's paper leaves the ring and its lace alone" {
   set_time_limit(120s)

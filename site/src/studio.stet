@@ -72,6 +72,9 @@ fn take_other_tabs_sheet() {
 }
 
 pub fn draw_loop(stroke: [Vector]) {
+  // A stroke that's refused changes nothing.
+  claim if refuse called { change never called }
+
   sketch = cutter.closed(stroke) catch flaw { return refuse(flaw) }
   present = @sheet.shape.next_smoothing()
   if Loop.faithful(sketch, present) is some(shape) {
