@@ -110,6 +110,35 @@ test "a sixth sheet pushes out the oldest, even as that's opened, and never a ke
   expect inked(tab) == [gold_pass, blue_pass] and listed(tab) == [21, 26, 25, 24, 23]
 }
 
+// The table has 25, and the list has the five before it.
+fn open_on_a_sixth() -> BrowserTab {
+  tab = open_on_circle()
+  roll_and_clear(tab, [20, 21, 22, 23, 24])
+  roll(tab, 25)
+  tab
+}
+
+fn wheels_on_table(tab: BrowserTab) -> List<Int> {
+  tab.texts(css(".pass-row small")).map(row => row.cut(' ').0.to_int() else panic("a wheel"))
+}
+
+test "looking at the oldest sheet doesn't lose it, and only a new one pushes any out" {
+  set_time_limit(180s)
+  tab = open_on_a_sixth()
+  second = open_tab("/")
+  open_sheet(tab, "cleared sheet 5")
+  tab.click("Undo")
+  tab.reload()
+  expect wheels_on_table(tab) == [25]
+  expect listed(tab) == [25, 24, 23, 22, 21, 20] and listed(second) == [25, 24, 23, 22, 21, 20]
+  open_sheet(tab, "cleared sheet 5")
+  expect wheels_on_table(tab) == [21] and listed(tab) == [25, 24, 23, 22, 21, 20]
+  tab.click("Clear")
+  expect listed(tab) == [21, 25, 24, 23, 22, 20]
+  roll_and_clear(tab, [26])
+  expect listed(tab) == [26, 21, 25, 24, 23]
+}
+
 test "a sheet that's there already moves to the front, but not if it stays on the table" {
   set_time_limit(120s)
   tab = open_on_circle()
