@@ -1,4 +1,5 @@
 import json
+import random
 import test_tabs { BrowserTab, becomes_true, css, open_tab, wait }
 import ./page_helpers {
   blue_pass, chosen_page, gold_pass, inked, keep_sheet, open_on_circle, open_on_tea_card,
@@ -137,6 +138,54 @@ test "looking at the oldest sheet doesn't lose it, and only a new one pushes any
   expect listed(tab) == [21, 25, 24, 23, 22, 20]
   roll_and_clear(tab, [26])
   expect listed(tab) == [26, 21, 25, 24, 23]
+}
+
+// A plain version of the table and the list. Each sheet has one pass, and goes by its wheel.
+data Model { table: Int?, list: List<Int> }
+
+fn Model.put_on_table(edit self, opened: Int?) {
+  leaving = replace(edit @table, opened) else return
+  if leaving == opened { return }
+  is_new = not @list.has(leaving)
+  @list.retain(sheet => sheet != leaving)
+  @list.insert(0, leaving)
+  if not is_new { return }
+  var kept = @list.filter(sheet => sheet != opened)
+  kept.truncate(5)
+  @list.retain(sheet => sheet == opened or kept.has(sheet))
+}
+
+test "the list agrees with a plain one, through sessions of clearing and opening at random" {
+  set_time_limit(300s)
+  var rng = random.new(each(1, 2, 3))
+  tab = open_on_a_sixth()
+  var model = Model { table: 25, list: [24, 23, 22, 21, 20] }
+  for _ in 0..10 {
+    if model.table is none or rng.below(2) == 0 {
+      if model.table is not none { tab.click("Delete pass 1") }
+      teeth = 20 + rng.below(12)
+      roll(tab, teeth)
+      model.table = teeth
+    }
+
+    before = model.table
+    if rng.below(3) == 0 {
+      tab.click("Clear")
+      model.put_on_table(none)
+    } else {
+      place = rng.below(model.list.size)
+      open_sheet(tab, "cleared sheet {place + 1}")
+      model.put_on_table(copy model.list[place])
+    }
+
+    if model.table != before and rng.below(3) == 0 {
+      tab.click("Undo")
+      model.table = before
+    }
+
+    if rng.below(4) == 0 { tab.reload() }
+    expect listed(tab) == model.list and wheels_on_table(tab).first() == model.table
+  }
 }
 
 test "a sheet that's there already moves to the front, but not if it stays on the table" {
