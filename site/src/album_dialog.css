@@ -25,7 +25,7 @@ h3 {
   font-size: 1.05rem;
 }
 
-/* All five fit on one row of a wide screen. */
+/* Five fit on one row of a wide screen. */
 .cleared ul {
   grid-template-columns: repeat(auto-fill, minmax(7rem, 1fr));
 }

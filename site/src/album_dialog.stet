@@ -60,6 +60,7 @@ view RecentlyCleared(on.open) {
     <h3 id="cleared-title">"Recently cleared"</h3>
     <p class="hint">
       "The last {most_listed} sheets that you clear or replace wait here, unless they're kept."
+      " Opening one never pushes it out."
     </p>
     if cleared.trouble is some(trouble) { <p class="trouble" role="alert">{trouble}</p> }
     <ul tabindex="-1">

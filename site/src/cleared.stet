@@ -13,7 +13,7 @@ import ./studio
 // These are stored without thumbnails, since a reload could come while one was being drawn.
 live records = storage.records<Cleared>("cleared")
 
-live entries = @records.all.map((id, it) => Entry { id, at: it.at, sheet: it.sheet })
+live entries = @records.all.map((id, it) => Entry.of(id, it))
 
 pub live newest_first = recent.listed(@entries)
 
@@ -59,11 +59,9 @@ action set_aside(replacement: SavedSheet? = none) {
   if studio.sheet.passes.is_empty() or studio.is_example or album.has(studio.sheet) { return }
   sheet = SavedSheet.of(studio.sheet)
   if replacement is some(other) and other.is_same_as(sheet) { return }
-  if @records.is_saved and @newest_first.first() is some(front) and front.sheet.is_same_as(sheet) {
-    return
-  }
+  if @records.is_saved and @newest_first.first() is some(front) and front.holds(sheet) { return }
 
-  cleared = Cleared { at: recent.next_moment(@entries, Clock.now()), sheet }
+  cleared = Cleared.of(sheet, replacement, @newest_first, Clock.now())
   if not await shelf.store(@records, page.uuid(), cleared) {
     toasts.show(
       "This browser wouldn't store that sheet, so only Undo can bring it back.",

@@ -1,6 +1,7 @@
 import json
 import random
 import test_tabs { BrowserTab, becomes_true, css, open_tab, wait }
+import ./helpers { PlainList }
 import ./page_helpers {
   blue_pass, chosen_page, gold_pass, inked, keep_sheet, open_on_circle, open_on_tea_card,
   open_with_two_passes, roll_to_the_end, words_outcome,
@@ -90,7 +91,7 @@ test "the example, a kept sheet and a bare one aren't listed" {
   expect tab.count(css(".cleared li")) == 0 and tab.count(css(".kept li")) == 1
 }
 
-test "a sixth sheet pushes out the oldest, even as that's opened, and never a kept one" {
+test "a sixth sheet pushes out the oldest, unless that's being opened, and never a kept one" {
   set_time_limit(180s)
   tab = open_with_two_passes()
   keep_sheet(tab)
@@ -105,10 +106,10 @@ test "a sixth sheet pushes out the oldest, even as that's opened, and never a ke
   roll(tab, 26)
   open_sheet(tab, "cleared sheet 5")
   expect tab.texts(css("#gearing")) == ["21 teeth on 156 make 52 petals"] and inked(tab).size == 1
-  expect listed(tab) == [26, 25, 24, 23, 22]
+  expect listed(tab) == [26, 25, 24, 23, 22, 21]
   expect tab.stored_file(kept) == as_kept
   open_sheet(tab, "sheet 1")
-  expect inked(tab) == [gold_pass, blue_pass] and listed(tab) == [21, 26, 25, 24, 23]
+  expect inked(tab) == [gold_pass, blue_pass] and listed(tab) == [21, 26, 25, 24, 23, 22]
 }
 
 // The table has 25, and the list has the five before it.
@@ -140,52 +141,59 @@ test "looking at the oldest sheet doesn't lose it, and only a new one pushes any
   expect listed(tab) == [26, 21, 25, 24, 23]
 }
 
-// A plain version of the table and the list. Each sheet has one pass, and goes by its wheel.
-data Model { table: Int?, list: List<Int> }
-
-fn Model.put_on_table(edit self, opened: Int?) {
-  leaving = replace(edit @table, opened) else return
-  if leaving == opened { return }
-  is_new = not @list.has(leaving)
-  @list.retain(sheet => sheet != leaving)
-  @list.insert(0, leaving)
-  if not is_new { return }
-  var kept = @list.filter(sheet => sheet != opened)
-  kept.truncate(5)
-  @list.retain(sheet => sheet == opened or kept.has(sheet))
-}
-
 test "the list agrees with a plain one, through sessions of clearing and opening at random" {
   set_time_limit(300s)
   var rng = random.new(each(1, 2, 3))
   tab = open_on_a_sixth()
-  var model = Model { table: 25, list: [24, 23, 22, 21, 20] }
+  var model = PlainList { sheets: [24, 23, 22, 21, 20] }, on_table: Int? = 25
   for _ in 0..10 {
-    if model.table is none or rng.below(2) == 0 {
-      if model.table is not none { tab.click("Delete pass 1") }
+    if on_table is none or rng.below(2) == 0 {
+      if on_table is not none { tab.click("Delete pass 1") }
       teeth = 20 + rng.below(12)
       roll(tab, teeth)
-      model.table = teeth
+      on_table = teeth
     }
 
-    before = model.table
+    leaving = on_table else panic("there's a sheet")
     if rng.below(3) == 0 {
       tab.click("Clear")
-      model.put_on_table(none)
+      on_table = none
     } else {
-      place = rng.below(model.list.size)
+      place = rng.below(model.sheets.size)
       open_sheet(tab, "cleared sheet {place + 1}")
-      model.put_on_table(copy model.list[place])
+      on_table = model.sheets[place]
     }
 
-    if model.table != before and rng.below(3) == 0 {
-      tab.click("Undo")
-      model.table = before
+    if on_table != leaving {
+      model.set_aside(leaving, opened: on_table)
+      if rng.below(3) == 0 {
+        tab.click("Undo")
+        on_table = leaving
+      }
     }
 
     if rng.below(4) == 0 { tab.reload() }
-    expect listed(tab) == model.list and wheels_on_table(tab).first() == model.table
+    expect listed(tab) == model.sheets and wheels_on_table(tab).first() == on_table
   }
+}
+
+test "the oldest of six outlasts another's being put back, and being opened as a kept sheet" {
+  set_time_limit(180s)
+  tab = open_on_circle()
+  roll_and_clear(tab, [20])
+  open_sheet(tab, "cleared sheet 1")
+  keep_sheet(tab)
+  tab.click("Clear")
+  roll_and_clear(tab, [21, 22, 23, 24])
+  roll(tab, 25)
+  open_sheet(tab, "sheet 1")
+  open_album(tab)
+  tab.click("Remove cleared sheet 1")
+  expect wheels_shown(tab) == [24, 23, 22, 21, 20]
+  tab.click("Put it back")
+  wait(1s)
+  tab.reload()
+  expect listed(tab) == [25, 24, 23, 22, 21, 20]
 }
 
 test "a sheet that's there already moves to the front, but not if it stays on the table" {

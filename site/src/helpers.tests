@@ -97,3 +97,16 @@ pub fn traced(path: Str, corner: Vector, scale: F64) -> List<Vector> {
 pub fn attribute(tag: Str, name: Str) -> Text {
   (tag.cut_text(" {name}=\"").1 else panic("the tag has {name}")).cut('"').0
 }
+
+// A plain version of Recently cleared, newest first, in which a sheet is only a number.
+pub data PlainList { sheets: List<Int> = [] }
+
+pub fn PlainList.set_aside(edit self, leaving: Int, opened: Int? = none) {
+  is_new = not @sheets.has(leaving)
+  @sheets.retain(sheet => sheet != leaving)
+  @sheets.insert(0, leaving)
+  if not is_new { return }
+  var newest = @sheets.filter(sheet => sheet != opened)
+  newest.truncate(5)
+  @sheets.retain(sheet => sheet == opened or newest.has(sheet))
+}
