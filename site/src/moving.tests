@@ -12,6 +12,13 @@ const move = "Move lace to this ring"
 
 fn listed(tab: BrowserTab) -> List<Text> { tab.texts(css(".pass-row small")) }
 
+// Each visible pass's first lap as it's drawn, from the bottom up.
+fn first_laps(tab: BrowserTab) -> List<Text> {
+  List.filled_by(tab.count(css(".pass")), index => {
+    tab.attribute(css(".pass:nth-of-type({index + 1}) path:first-of-type"), "d") else panic("a lap")
+  })
+}
+
 // Presses the button once earlier notices have gone, and gives the new ones, oldest first.
 fn move_lace(tab: BrowserTab) -> List<Text> {
   wait(11s)
@@ -127,6 +134,23 @@ test "a Shift beyond the slider's end wraps round" {
   by_hand.type("Shift", "1")
   roll_to_the_end(by_hand)
   expect download_svg(tab) == download_svg(by_hand)
+}
+
+test "the page says when a move puts one pass exactly under another, and Undo parts them" {
+  set_time_limit(120s)
+  shift = each(12, 13, 0)
+  tab = open_on_circle()
+  roll_wheel(tab, 26, 88)
+  tab.click("Sky ink")
+  tab.type("Shift", "{shift}")
+  roll_to_the_end(tab)
+  on_circle = first_laps(tab)
+  tab.click("Oval")
+  notices = ["Moved 2 passes.", "1 pass now lies exactly under another."]
+  expect move_lace(tab).join(" | ") == notices[..if shift == 12 { 2 } else { 1 }].join(" | ")
+  expect inked(tab) == ["#ffd166 1.4 13", "#6cb4ff 1.4 13"]
+  tab.click("Undo")
+  expect first_laps(tab) == on_circle
 }
 
 test "a move is one step apart from Smoothing's, outlasts a reload, and reaches another tab" {
