@@ -1,5 +1,6 @@
 // Moving the lace to the ring that's on the table.
-import test_tabs { BrowserTab, css, open_tab, wait }
+import random
+import test_tabs { BrowserTab, css, open_tab, role, wait }
 import ./page_helpers {
   blue_pass, chosen_page, gold_pass, inked, keep_sheet, open_on_circle, open_with_two_passes,
   ring_teeth, roll_to_the_end, roll_two_passes, roll_wheel, words_outcome,
@@ -151,6 +152,48 @@ test "the page says when a move puts one pass exactly under another, and Undo pa
   expect inked(tab) == ["#ffd166 1.4 13", "#6cb4ff 1.4 13"]
   tab.click("Undo")
   expect first_laps(tab) == on_circle
+}
+
+// Whether each visible pass has the same line drawn over it, going by the screen alone.
+fn are_covered(tab: BrowserTab) -> List<Bool> {
+  lines = first_laps(tab)
+  List.filled_by(lines.size, index => lines[index + 1..].has(lines[index]))
+}
+
+// The choices are few, so that passes often come out alike. The largest wheels stay behind.
+test "whatever is moved, the page counts just the passes that have newly gone from sight" {
+  set_time_limit(180s)
+  var rng = random.new(each(0..12))
+  tab = open_on_circle()
+  for _ in 0..9 {
+    if rng.below(3) == 0 { tab.click(["Circle", "Oval", "Star"][rng.below(3)]) }
+    tab.click(if rng.below(6) == 0 { "Outside" } else { "Inside" })
+    tab.type("Teeth", if rng.below(5) == 0 { tab.attribute("Teeth", "max") else "" } else { "26" })
+    tab.type("Pen hole", if rng.below(6) == 0 { "89" } else { "88" })
+    last_shift = tab.attribute("Shift", "max")?.to_int() else panic("a slider")
+    if last_shift > 0 { tab.type("Shift", "{rng.below(min(last_shift + 1, 5))}") }
+    tab.click(role(:button, ["Gold ink", "Sky ink"][rng.below(2)]))
+    tab.click(["Fine", "Bold"][rng.below(2)])
+    tab.press("r")
+    tab.press("f")
+  }
+
+  tab.click("Hide pass {1 + rng.below(listed(tab).size)}")
+  for shape in ["Oval", "Star"] {
+    tab.click(shape)
+    before = are_covered(tab)
+    said = move_lace(tab).filter(notice => notice.contains("under"))
+    var count = 0
+    for index, is_covered in are_covered(tab) {
+      if is_covered and not before[index] { count += 1 }
+    }
+
+    expect said == match count {
+      0 => List<Text>()
+      1 => ["1 pass now lies exactly under another."]
+      else => ["{count} passes now lie exactly under others."]
+    }
+  }
 }
 
 test "a move is one step apart from Smoothing's, outlasts a reload, and reaches another tab" {
