@@ -154,6 +154,18 @@ test "the page says when a move puts one pass exactly under another, and Undo pa
   expect first_laps(tab) == on_circle
 }
 
+test "one move can leave a pass behind and cover another, and the page says both" {
+  tab = open_on_circle()
+  for teeth in [36, 30] { roll_wheel(tab, teeth, 88) }
+  tab.click("Star")
+  roll_wheel(tab, 30, 88)
+  expect move_lace(tab) == [
+    "Moved 1 pass.",
+    "1 pass stayed behind, since its wheel is too large for this ring: 36 inside.",
+    "1 pass now lies exactly under another.",
+  ]
+}
+
 // Whether each visible pass has the same line drawn over it, going by the screen alone.
 fn are_covered(tab: BrowserTab) -> List<Bool> {
   lines = first_laps(tab)

@@ -171,6 +171,19 @@ spec fn fits(pass: Pass, ring: Frozen<Ring>) -> Bool {
   ring.takes(pass.pattern.setup.side, pass.pattern.setup.wheel)
 }
 
+// The ids of the visible passes that have a visible one above them drawing the same line.
+pub fn Sheet.covered(self) -> List<Int> {
+  visible = @visible()
+  var ids = List<Int>()
+  for index, pass in visible {
+    if visible[index + 1..].any(above => above.pattern.draws_same_line_as(pass.pattern)) {
+      ids.push(pass.id)
+    }
+  }
+
+  ids
+}
+
 fn Sheet.place_of(self, id: Int) -> Size? { @passes.find_where(pass => pass.id == id) }
 
 pub fn Sheet.ends_with(self, pattern: Pattern, pen: Pen) -> Bool {

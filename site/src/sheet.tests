@@ -55,6 +55,16 @@ test "a full sheet keeps every pass in its place, even those that come out alike
   expect sheet.passes.map(pass => pass.id) == before.map(pass => pass.id)
 }
 
+// On the circle, the petals from 24 teeth are 12 apart.
+test "a pass is covered by a visible one of the same line, even a whole petal along" {
+  var sheet =
+    on_circle([0, 1, 12, 1, 0].map(shift => Setup { side: :inside, wheel: 24, hole: 80, shift }))
+  expect sheet.covered() == [1, 2, 3]
+  sheet.set_hidden(4, true)
+  sheet.set_hidden(3, true)
+  expect sheet.covered() == [1]
+}
+
 test "a ring that's cut again is the same ring, and one that only has as many teeth isn't" {
   var sheet = Sheet(Loop.cut(Shape.oval.sketch(), 28))
   setup = Setup { side: :inside, wheel: 20, hole: 80 }

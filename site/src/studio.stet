@@ -140,11 +140,23 @@ pub fn roll(pattern: Pattern, pen: Pen) {
 
 pub fn move_lace() {
   stray_count = @sheet.strays().size
+  covered_before = @sheet.covered()
   change(it => it.move_lace())
   left_behind = @sheet.strays()
   toasts.show("Moved {(stray_count - left_behind.size).with_noun("pass", "passes")}.")
   if not left_behind.is_empty() {
     toasts.show(why_left_behind(left_behind), kind: :warning, duration: 10s)
+  }
+
+  newly_covered = @sheet.covered().count(id => not covered_before.has(id))
+  if newly_covered > 0 { toasts.show(say_covered(newly_covered), kind: :warning, duration: 10s) }
+}
+
+fn say_covered(count: Int) -> Text {
+  if count == 1 {
+    "1 pass now lies exactly under another."
+  } else {
+    "{count} passes now lie exactly under others."
   }
 }
 
