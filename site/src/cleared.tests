@@ -252,6 +252,22 @@ test "with storage full, the sheet still goes, the list stays, and the page says
   expect listed(tab) == [30, 24, 23, 22, 21] and not tab.is_visible(only_undo)
 }
 
+test "with storage full, there's no warning for a sheet that's listed already" {
+  set_time_limit(180s)
+  tab = open_on_circle()
+  roll_and_clear(tab, [20, 21, 22])
+  open_sheet(tab, "cleared sheet 2")
+  tab.set_storage_full(true)
+  tab.click("Clear")
+  wait(5s)
+  expect not tab.is_visible(only_undo) and listed(tab) == [22, 21, 20]
+  open_sheet(tab, "cleared sheet 2")
+  expect wheels_on_table(tab) == [21]
+  roll(tab, 30)
+  tab.click("Clear")
+  expect becomes_true(5s, () => tab.is_visible(only_undo))
+}
+
 test "every tab sees the list, and two that clear in turn lose nothing" {
   set_time_limit(180s)
   first = open_on_circle()
