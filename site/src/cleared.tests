@@ -268,6 +268,40 @@ test "with storage full, there's no warning for a sheet that's listed already" {
   expect becomes_true(5s, () => tab.is_visible(only_undo))
 }
 
+// 19 is kept, 20 to 25 are listed, and 26 is nowhere. A save that has just failed, of this sheet or
+// of another, mustn't change the answer.
+test "with storage full, the page warns of just the sheets that a reload would lose" {
+  set_time_limit(300s)
+  is_cleared = each(true, false)
+  tab = open_on_circle()
+  tab.set_frame_rate(4)
+  roll(tab, 19)
+  keep_sheet(tab)
+  tab.click("Clear")
+  roll_and_clear(tab, [20, 21, 22, 23, 24])
+  roll(tab, 25)
+  open_sheet(tab, "cleared sheet 5")
+  tab.set_storage_full(true)
+  roll(tab, 30)
+  tab.click("Save")
+  tab.click("Keep in album")
+  expect becomes_true(20s, () => tab.count(css(".toast")) == 1)
+  close_album(tab)
+  tab.click("Delete pass 2")
+
+  for teeth in [19, 20, 26, 26, 25, 24, 22, 21] {
+    if wheels_on_table(tab).size == 1 { tab.click("Delete pass 1") }
+    roll(tab, teeth)
+    if is_cleared { tab.click("Clear") } else { open_sheet(tab, "cleared sheet 3") }
+    wait(5s)
+    expect tab.is_visible(only_undo) == (teeth == 26)
+    wait(11s)
+  }
+
+  tab.reload()
+  expect listed(tab) == [25, 24, 23, 22, 21, 20]
+}
+
 test "every tab sees the list, and two that clear in turn lose nothing" {
   set_time_limit(180s)
   first = open_on_circle()
