@@ -62,7 +62,10 @@ action set_aside(replacement: SavedSheet? = none) {
   if @records.is_saved and @newest_first.first() is some(front) and front.holds(sheet) { return }
 
   cleared = Cleared.of(sheet, replacement, @newest_first, Clock.now())
-  if not await shelf.store(@records, page.uuid(), cleared) {
+  if await shelf.store(@records, page.uuid(), cleared) { return }
+
+  // A sheet that was only being moved to the front is still safe in its old place.
+  if not @newest_first.any(entry => entry.holds(sheet)) {
     toasts.show(
       "This browser wouldn't store that sheet, so only Undo can bring it back.",
       kind: :error,
