@@ -18,3 +18,14 @@ test "it grows on both sides for a letter that sticks out" {
 }
 
 expect printable(" a\tb\u{7}<é> ") == " a b\u{fffd}<é> "
+
+test "just the characters that an SVG can't hold are set as a mark" {
+  marked =
+    List.filled_by(32, code => code).filter(code => code is not 9 | 13) + [0xfffd, 0xfffe, 0xffff]
+  var found = List<Int>()
+  for code in 0..=0x10100 {
+    if printable("{Char.of(code) else continue}") == "\u{fffd}" { found.push(code) }
+  }
+
+  expect found == marked
+}

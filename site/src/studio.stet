@@ -149,7 +149,9 @@ pub fn move_lace() {
   }
 
   newly_covered = @sheet.covered().count(id => not covered_before.has(id))
-  if newly_covered > 0 { toasts.show(say_covered(newly_covered), kind: :warning, duration: 10s) }
+  if newly_covered > 0 {
+    toasts.show(say_covered(newly_covered), kind: :warning, duration: 10s)
+  }
 }
 
 fn say_covered(count: Int) -> Text {

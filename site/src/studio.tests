@@ -79,6 +79,17 @@ test "a damaged save from an earlier version is reported, and left where it is" 
   expect tab.stored(:local, "sheet") == `{"paper":"cream"}`
 }
 
+test "Undo goes back 200 steps" {
+  set_time_limit(120s)
+  tab = open_on_circle()
+  for step in 0..200 {
+    tab.click(if step % 2 == 0 { "Cream" } else { "Midnight" })
+  }
+
+  for _ in 0..200 { tab.click("Undo") }
+  expect tab.is_disabled("Undo") and ring_teeth(tab) == "156 teeth"
+}
+
 test "two tabs work on one sheet, and neither can undo the other's work" {
   first = open_with_two_passes()
   second = open_tab("/")
