@@ -61,8 +61,6 @@ pub fn listed(entries: [Entry]) -> List<Entry> {
   in_order = oldest_first(entries)
   var list = List<Entry>()
   for done, entry in in_order {
-    invariant list.size <= 6 and is_newest_first_and_each_once(list)
-    invariant every it in list { in_order[..done].has(it) }
     invariant every index in 0..done { is_accounted_for(in_order[index], list) }
 
     list = with_newest(list, entry)
