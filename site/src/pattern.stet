@@ -45,7 +45,8 @@ pub fn Pattern.moved_to(self, ring: Frozen<Ring>) -> Pattern? {
 }
 
 pub fn Pattern.draws_same_line_as(self, other: Pattern) -> Bool {
-  @setup.wrapped_for(@ring.value) == other.setup.wrapped_for(other.ring.value) and @ring == other.ring
+  @setup.wrapped_for(@ring.value) == other.setup.wrapped_for(other.ring.value)
+    and @ring == other.ring
 }
 
 pub fn Pattern.gearing(self) -> Gearing {
