@@ -1,7 +1,7 @@
 import json
 import random
 import test_tabs { BrowserTab, becomes_true, css, open_tab, wait }
-import ./helpers { PlainList }
+import ./helpers { PlainList, counts_in }
 import ./page_helpers {
   blue_pass, chosen_page, gold_pass, inked, keep_sheet, open_on_circle, open_on_tea_card,
   open_with_two_passes, roll_to_the_end, words_outcome,
@@ -121,7 +121,7 @@ fn open_on_a_sixth() -> BrowserTab {
 }
 
 fn wheels_on_table(tab: BrowserTab) -> List<Int> {
-  tab.texts(css(".pass-row small")).map(row => row.cut(' ').0.to_int() else panic("a wheel"))
+  tab.texts(css(".pass-row small")).map(row => counts_in(row)[0])
 }
 
 test "looking at the oldest sheet doesn't lose it, and only a new one pushes any out" {

@@ -1,13 +1,14 @@
 import test_tabs { BrowserTab, css, open_tab, wait }
 import ./helpers { points_on }
-import ./page_helpers { laps, open_on_circle, open_on_dense_circle, roll_to_the_end }
+import ./page_helpers {
+  laps, open_on_circle, open_on_dense_circle, read_attribute, roll_to_the_end,
+}
 
 with test_tabs
 
 // How far each point of each closed curve in a path is from the origin, to the nearest unit.
 fn radii(tab: BrowserTab, selector: Str) -> List<List<Int>> {
-  curves =
-    (tab.attribute(css(selector), "d") else "").split('Z').list().filter(curve => curve != "")
+  curves = read_attribute(tab, selector, "d").split('Z').list().filter(curve => curve != "")
   curves.map(curve => points_on(curve)[1..].map(point => point.length().round().to_int_clamped()))
 }
 

@@ -1,7 +1,9 @@
 import math { tau }
 import test_tabs { BrowserTab, css, open_tab, wait }
-import ./helpers { ellipse, points_on, polygon }
-import ./page_helpers { begin_stroke, draw, laps, move_along, open_on_circle, pixels, ring_teeth }
+import ./helpers { ellipse, polygon }
+import ./page_helpers {
+  begin_stroke, draw, drawn_teeth, laps, move_along, open_on_circle, pixels, read_count, ring_teeth,
+}
 import ./vector { Bounds }
 
 with test_tabs
@@ -16,8 +18,7 @@ test "a loop grows teeth where it was drawn" {
   draw(tab, circle.map(point => point + Vector { x: 150.0, y: -80.0 }))
   expect ring_teeth(tab) == "96 teeth"
   wait(1s)
-  (rim, _) = (tab.attribute(css(".ring"), "d") else "").cut('Z')
-  points = points_on(rim)[1..]
+  points = drawn_teeth(tab)[1..]
   middle = Bounds.of(points).middle()
   expect middle.distance_to(Vector { x: 150.0, y: -80.0 }) < 5.0
   expect points.size == 192
@@ -126,7 +127,7 @@ fn open_paused() -> BrowserTab {
   tab
 }
 
-fn steps_rolled(tab: BrowserTab) -> Int { tab.attribute(css("progress"), "value")?.to_int() else 0 }
+fn steps_rolled(tab: BrowserTab) -> Int { read_count(tab, "progress", "value") }
 
 test "a paused wheel follows the hand forward, and never backward" {
   tab = open_paused()

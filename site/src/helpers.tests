@@ -28,12 +28,23 @@ pub fn pattern_on(ring: Ring, setup: Setup) -> Pattern {
   Pattern.of(Frozen.of(ring), setup) else panic("the wheel fits")
 }
 
+// The numbers in an attribute, which may have nothing between them but spaces and these marks.
+pub fn numbers(text: Str, marks: [Str] = []) -> List<F64> {
+  var spaced: Text = text
+  for mark in marks { spaced = spaced.replace(mark, " ") }
+  spaced.words().list().map(word => word.to_float() else panic("a number"))
+}
+
+// The counts in something that the page says, such as "30 teeth on 156 make 26 petals".
+pub fn counts_in(phrase: Str) -> List<Int> {
+  phrase.words().list().filter_map(word => word.to_int())
+}
+
 // The points that an SVG path passes through, which are the last two numbers of each command.
 pub fn points_on(path: Str) -> List<Vector> {
-  path.replace("Z", "").replace("C", "S").split('S').list().map(command => {
-    numbers =
-      command.replace("M", "").words().list().map(word => word.to_float() else panic("a number"))
-    Vector { x: numbers[numbers.size - 2], y: numbers[numbers.size - 1] }
+  path.replace("C", "S").split('S').list().map(command => {
+    [.., x, y] = numbers(command, marks: ["M", "Z"]) else panic("a point")
+    Vector { x, y }
   })
 }
 
@@ -67,13 +78,9 @@ pub fn c_of_thickness(thickness: F64, count: Size = 100) -> List<Vector> {
     + arc.reversed().map(direction => direction * (380.0 - thickness))
 }
 
-pub fn numbers(text: Str) -> List<F64> {
-  text.words().list().map(word => word.to_float() else panic("a number"))
-}
-
 // Points less than half a pixel apart along a path of M, C and S commands.
 pub fn traced(path: Str, corner: Vector, scale: F64) -> List<Vector> {
-  flat = numbers(path.replace("M", " ").replace("C", " ").replace("S", " "))
+  flat = numbers(path, marks: ["M", "C", "S"])
   given = flat.chunks(2).map(pair => (Vector { x: pair[0], y: pair[1] } - corner) * scale)
   var points = List<Vector>(), from = given[0], leaving = given[1]
   for at in 2..given.size by 2 {

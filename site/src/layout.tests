@@ -1,7 +1,7 @@
 import test_tabs { BrowserTab, css, open_tab }
-import ./helpers { ellipse, numbers }
+import ./helpers { ellipse }
 import ./page_helpers {
-  draw, open_on_circle, open_on_dense_circle, rect_at, ring_teeth, roll_wheel,
+  draw, open_on_circle, open_on_dense_circle, rect_at, ring_teeth, roll_wheel, shown_paper,
 }
 import ./vector { Vector }
 
@@ -12,8 +12,7 @@ fn expect_page(tab: BrowserTab, width: F64, height: F64, margin: F64) {
   expect edge.size().distance_to(Vector { x: width, y: height }) < 2.0
   expect (rect_at(tab, ".page-margin").low - edge.low).distance_to(Vector { x: margin, y: margin })
     < 0.2
-  half = -numbers(tab.attribute(css("svg.ink"), "viewBox") else "")[0]
-  expect edge.reach() < half
+  expect edge.reach() < -shown_paper(tab).low.x
 }
 
 // The ink is 611 units across, so on A4 a millimetre is 3.22 units.

@@ -1,9 +1,11 @@
 // Moving the lace to the ring that's on the table.
 import random
 import test_tabs { BrowserTab, css, open_tab, role, wait }
+import ./helpers { counts_in }
 import ./page_helpers {
   blue_pass, chosen_page, gold_pass, inked, keep_sheet, open_on_circle, open_with_two_passes,
-  ring_teeth, roll_to_the_end, roll_two_passes, roll_wheel, words_outcome,
+  read_attribute, ring_teeth, roll_to_the_end, roll_two_passes, roll_wheel, slider_end,
+  words_outcome,
 }
 import ./print_helpers { download_svg, expect_ink, ink_of }
 
@@ -16,7 +18,7 @@ fn listed(tab: BrowserTab) -> List<Text> { tab.texts(css(".pass-row small")) }
 // Each visible pass's first lap as it's drawn, from the bottom up.
 fn first_laps(tab: BrowserTab) -> List<Text> {
   List.filled_by(tab.count(css(".pass")), index => {
-    tab.attribute(css(".pass:nth-of-type({index + 1}) path:first-of-type"), "d") else panic("a lap")
+    read_attribute(tab, ".pass:nth-of-type({index + 1}) path:first-of-type", "d")
   })
 }
 
@@ -117,7 +119,7 @@ test "a border follows the Frame when the card is turned sideways, and so do the
 }
 
 fn words_size(tab: BrowserTab) -> Int {
-  words_outcome(tab).words().list()[2].to_int() else panic("the words are set")
+  counts_in(words_outcome(tab)).first() else panic("the words are set")
 }
 
 test "a Shift beyond the slider's end wraps round" {
@@ -180,9 +182,9 @@ test "whatever is moved, the page counts just the passes that have newly gone fr
   for _ in 0..9 {
     if rng.below(3) == 0 { tab.click(["Circle", "Oval", "Star"][rng.below(3)]) }
     tab.click(if rng.below(6) == 0 { "Outside" } else { "Inside" })
-    tab.type("Teeth", if rng.below(5) == 0 { tab.attribute("Teeth", "max") else "" } else { "26" })
+    tab.type("Teeth", "{if rng.below(5) == 0 { slider_end(tab, "Teeth") } else { 26 }}")
     tab.type("Pen hole", if rng.below(6) == 0 { "89" } else { "88" })
-    last_shift = tab.attribute("Shift", "max")?.to_int() else panic("a slider")
+    last_shift = slider_end(tab, "Shift")
     if last_shift > 0 { tab.type("Shift", "{rng.below(min(last_shift + 1, 5))}") }
     tab.click(role(:button, ["Gold ink", "Sky ink"][rng.below(2)]))
     tab.click(["Fine", "Bold"][rng.below(2)])

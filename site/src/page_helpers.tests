@@ -1,11 +1,57 @@
 import test_tabs { BrowserTab, becomes_true, css, open_tab, wait }
-import ./helpers { numbers }
+import ./helpers { numbers, points_on }
 import ./vector { Bounds, Vector }
+
+pub fn read_attribute(tab: BrowserTab, selector: Str, name: Str) -> Text {
+  tab.attribute(css(selector), name) else panic("{selector} has {name}")
+}
+
+pub fn read_number(tab: BrowserTab, selector: Str, name: Str) -> F64 {
+  [number] = numbers(read_attribute(tab, selector, name)) else panic("{name} is one number")
+  number
+}
+
+pub fn read_count(tab: BrowserTab, selector: Str, name: Str) -> Int {
+  read_attribute(tab, selector, name).to_int() else panic("{name} is a whole number")
+}
+
+pub fn read_points(tab: BrowserTab, selector: Str) -> List<Vector> {
+  points_on(read_attribute(tab, selector, "d"))
+}
+
+pub fn slider_end(tab: BrowserTab, label: Str) -> Int {
+  read_count(tab, "[aria-label={label}]", "max")
+}
+
+// The part of the paper that the table shows.
+pub fn shown_paper(tab: BrowserTab) -> Bounds {
+  [x, y, width, height] = numbers(read_attribute(tab, "svg.ink", "viewBox")) else panic("a viewBox")
+  Bounds { low: Vector { x, y }, high: Vector { x: x + width, y: y + height } }
+}
+
+// The ring's teeth and gaps in turn. The first comes again at the end.
+pub fn drawn_teeth(tab: BrowserTab) -> List<Vector> {
+  points_on(read_attribute(tab, ".ring", "d").cut('Z').0)
+}
+
+// A tooth and its gap lie to either side of the ring's rim.
+pub fn drawn_rim(tab: BrowserTab) -> List<Vector> {
+  teeth = drawn_teeth(tab)
+  List.filled_by(teeth.size - 1, at => teeth[at].toward(teeth[at + 1], 0.5))
+}
+
+pub data DrawnWheel { hub: Vector, pen: Vector }
+
+pub fn drawn_wheel(tab: BrowserTab) -> DrawnWheel {
+  transform = read_attribute(tab, ".wheel", "transform")
+  [x, y, degrees] = numbers(transform, marks: ["translate(", "rotate(", ")"]) else panic("a pose")
+  arm = Vector.at_angle(degrees.to_radians()) * read_number(tab, ".pen", "cx")
+  DrawnWheel { hub: Vector { x, y }, pen: Vector { x, y } + arm }
+}
 
 // Where these points of the paper are within the stage, in pixels.
 pub fn pixels(tab: BrowserTab, points: [Vector]) -> List<Vector> {
-  view_box = tab.attribute(css("svg.ink"), "viewBox") else panic("the stage has a viewBox")
-  width = view_box.words().list()[2].to_float() else panic("a number")
+  width = shown_paper(tab).size().x
   on_screen = tab.bounding_box(css("#stage")).width
   points.map(point => (point / width + Vector { x: 0.5, y: 0.5 }) * on_screen)
 }
@@ -117,10 +163,9 @@ pub fn chosen_page(tab: BrowserTab) -> Text {
 }
 
 pub fn rect_at(tab: BrowserTab, selector: Str) -> Bounds {
-  [x, y, width, height] = ["x", "y", "width", "height"].map(name => {
-    numbers(tab.attribute(css(selector), name) else panic("{selector} has {name}"))[0]
-  }) else panic("four numbers")
-
+  [x, y, width, height] = ["x", "y", "width", "height"].map(
+    name => read_number(tab, selector, name)
+  ) else panic("four numbers")
   Bounds { low: Vector { x, y }, high: Vector { x: x + width, y: y + height } }
 }
 
@@ -128,7 +173,7 @@ pub const no_room = "There's no room for the words, so they're left out."
 
 pub fn words_outcome(tab: BrowserTab) -> Text { tab.texts(css("#words-outcome")).join("") }
 
-// The second card of the ticket's fifth case.
+// The dense circle on A6, with two lines of words that an SVG has to escape.
 pub fn open_on_tea_card() -> BrowserTab {
   tab = open_on_dense_circle()
   tab.click("A6")

@@ -171,7 +171,7 @@ test "by the SVG's text, no ink is in the margin, and words a point larger would
   box = Vector { x: F64(seed), y: 1.2 * F64(1 + seed % 5) }
   text = svg(Print.of(sheet, Block { lines: [], box }))
   [width, height] = ["width", "height"].map(
-    name => numbers(attribute(text, name).replace("mm", ""))[0]
+    name => numbers(attribute(text, name), marks: ["mm"])[0]
   ) else panic("two sides")
   (middle, margin) = (Vector { x: width, y: height } / 2.0, F64(sheet.card.margin))
 

@@ -21,7 +21,7 @@ pub data Line { points: List<Vector>, reach: F64 }
 
 pub fn lines_of(svg: Str) -> List<Line> {
   [left, top, width, _] = numbers(attribute(svg, "viewBox")) else panic("a viewBox")
-  scale = numbers(attribute(svg, "width").replace("mm", ""))[0] / width
+  scale = numbers(attribute(svg, "width"), marks: ["mm"])[0] / width
   var lines = List<Line>()
   for tag in svg.lines() {
     if tag.starts_with("<g fill=\"none\"") {

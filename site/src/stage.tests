@@ -2,8 +2,11 @@
 // by what's on the screen alone.
 import random
 import test_tabs { BrowserTab, css, role, wait }
-import ./helpers { points_on }
-import ./page_helpers { laps, open_with_two_passes, ring_teeth }
+import ./helpers { counts_in }
+import ./page_helpers {
+  drawn_rim, drawn_wheel, laps, open_with_two_passes, read_count, read_points, ring_teeth,
+  slider_end,
+}
 
 with test_tabs
 
@@ -37,7 +40,7 @@ fn take_step(tab: BrowserTab, step: Step) {
     :finish => tab.press("f")
     :watch => wait(2s)
     :small_wheel => tab.type("Teeth", "9")
-    :large_wheel => tab.type("Teeth", tab.attribute("Teeth", "max") else panic("a slider"))
+    :large_wheel => tab.type("Teeth", "{slider_end(tab, "Teeth")}")
     :sparse_wheel => tab.click("Sparse lace")
     :other_side => tab.click(
       if tab.attribute("Inside", "aria-pressed") == "true" { "Outside" } else { "Inside" }
@@ -56,58 +59,46 @@ fn take_step(tab: BrowserTab, step: Step) {
   }
 }
 
-fn numbers_in(text: Str) -> List<F64> {
-  text.replace("(", " ").replace(")", " ").words().list().filter_map(word => word.to_float())
-}
-
 data Gears { wheel: Int, ring: Int }
 
 // A pass's row, and the line below the counter, both name the wheel and then the ring.
 fn Gears.named_in(text: Str) -> Gears {
-  [wheel, ring, ..] = numbers_in(text) else panic("two counts of teeth")
-  Gears { wheel: wheel.to_int_clamped(), ring: ring.to_int_clamped() }
+  [wheel, ring, ..] = counts_in(text) else panic("two counts of teeth")
+  Gears { wheel, ring }
 }
 
 fn Gears.laps(self) -> Int { @wheel / @wheel.gcd(@ring) }
 
-fn attribute(tab: BrowserTab, selector: Str, name: Str) -> Text {
-  tab.attribute(css(selector), name) else panic("{selector} has {name}")
-}
-
 // The wheel is the one that the page names, and just touches the ring that's drawn.
 fn expect_wheel(tab: BrowserTab, gears: Gears) {
   expect ring_teeth(tab) == "{gears.ring} teeth" and tab.value("Teeth") == "{gears.wheel}"
-  expect points_on(attribute(tab, ".wheel-body", "d")).size == 2 * gears.wheel + 1
-  [x, y, _] = numbers_in(attribute(tab, ".wheel", "transform")) else panic("a pose")
-  teeth = points_on(attribute(tab, ".ring", "d").cut('Z').0)
-  rim = List.filled_by(teeth.size - 1, at => teeth[at].toward(teeth[at + 1], 0.5))
-  nearest = rim.map(point => point.distance_to(Vector { x, y })).min() else 0.0
+  expect read_points(tab, ".wheel-body").size == 2 * gears.wheel + 1
+  (hub, rim) = (drawn_wheel(tab).hub, drawn_rim(tab))
+  nearest = rim.map(point => point.distance_to(hub)).min() else 0.0
   expect rim.size == 2 * gears.ring and nearest.is_near(2.0 * F64(gears.wheel), 1.0)
 }
 
 // A finished pass has all of its laps, and ends where it began.
 fn expect_whole(tab: BrowserTab, pass: Str, gears: Gears) {
   expect tab.count(css("{pass} path")) == gears.laps()
-  first = points_on(attribute(tab, "{pass} path:first-of-type", "d"))
-  last = points_on(attribute(tab, "{pass} path:last-of-type", "d"))
+  first = read_points(tab, "{pass} path:first-of-type")
+  last = read_points(tab, "{pass} path:last-of-type")
   expect last.size == 2 * gears.ring + 1 and last.last() == first.first()
 }
 
 // A pass that's being drawn has a point for each step so far, and its wet lap ends under the pen.
 fn expect_under_way(tab: BrowserTab, pass: Str, gears: Gears) {
   dry = tab.count(css("{pass} path"))
-  wet = points_on(attribute(tab, ".wet path", "d"))
+  wet = read_points(tab, ".wet path")
   expect dry < gears.laps() and laps(tab) == "Lap {dry + 1} of {gears.laps()}"
-  expect attribute(tab, "progress", "value") == "{dry * 2 * gears.ring + wet.size - 1}"
-  [x, y, degrees] = numbers_in(attribute(tab, ".wheel", "transform")) else panic("a pose")
-  arm = Vector.at_angle(degrees.to_radians()) * numbers_in(attribute(tab, ".pen", "cx"))[0]
-  expect wet[wet.size - 1].distance_to(Vector { x, y } + arm) < 0.05
+  expect read_count(tab, "progress", "value") == dry * 2 * gears.ring + wet.size - 1
+  expect wet[wet.size - 1].distance_to(drawn_wheel(tab).pen) < 0.05
 }
 
 fn expect_one_story(tab: BrowserTab) {
   on_show = Gears.named_in(tab.texts(css("#gearing"))[0])
   expect_wheel(tab, on_show)
-  expect attribute(tab, "progress", "max") == "{on_show.laps() * 2 * on_show.ring}"
+  expect read_count(tab, "progress", "max") == on_show.laps() * 2 * on_show.ring
 
   rows = tab.texts(css(".pass-row:not(.faded) small")).reversed()
   is_rolling = laps(tab).starts_with("Lap ")

@@ -1,7 +1,6 @@
 import math { tau }
 import test_tabs { BrowserTab, becomes_true, css, wait }
-import ./helpers { points_on }
-import ./page_helpers { laps, open_on_circle, roll_to_the_end }
+import ./page_helpers { drawn_wheel, laps, open_on_circle, read_points, roll_to_the_end }
 import ./vector { Vector }
 
 with test_tabs
@@ -15,7 +14,7 @@ fn open_on_sparse_lace() -> BrowserTab {
 }
 
 fn lap_drawn(tab: BrowserTab, number: Int) -> List<Vector> {
-  points_on(tab.attribute(css(".pass path:nth-of-type({number})"), "d") else "")
+  read_points(tab, ".pass path:nth-of-type({number})")
 }
 
 test "the wheel counts off its laps, and stops by itself where it began" {
@@ -70,17 +69,8 @@ test "a pause holds the wheel, with the line ending under its pen" {
   wait(1m)
   expect tab.attribute(css(".wheel"), "transform") == held
 
-  numbers = held
-    .replace("translate(", "")
-    .replace("rotate(", "")
-    .replace(")", "")
-    .words()
-    .list()
-    .map(word => word.to_float() else panic("a number"))
-  arm = tab.attribute(css(".pen"), "cx")?.to_float() else 0.0
-  pen = Vector { x: numbers[0], y: numbers[1] } + Vector.at_angle(numbers[2].to_radians()) * arm
-  wet = points_on(tab.attribute(css(".wet path"), "d") else "")
-  expect wet[wet.size - 1].distance_to(pen) < 0.05
+  wet = read_points(tab, ".wet path")
+  expect wet[wet.size - 1].distance_to(drawn_wheel(tab).pen) < 0.05
   expect wet.first() == lap_drawn(tab, tab.count(css(".pass path"))).last()
 
   tab.click("Resume")

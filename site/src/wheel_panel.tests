@@ -1,6 +1,6 @@
 import test_tabs { BrowserTab, css, open_tab, wait }
-import ./helpers { plain_suggestions, points_on, polygon }
-import ./page_helpers { draw, open_on_circle, ring_teeth }
+import ./helpers { counts_in, plain_suggestions, polygon }
+import ./page_helpers { draw, drawn_rim, open_on_circle, read_number, ring_teeth, slider_end }
 import ./vector { Vector }
 
 with test_tabs
@@ -35,9 +35,9 @@ test "a wheel that's too large for a new ring, or for its other side, is put awa
   tab.type("Teeth", "64")
 
   tab.click("Bean")
-  largest = tab.attribute("Teeth", "max") else ""
-  expect 20 < (largest.to_int() else 0) < 50
-  expect tab.value("Teeth") == largest
+  largest = slider_end(tab, "Teeth")
+  expect 20 < largest < 50
+  expect tab.value("Teeth") == "{largest}"
   expect tab.texts(css(".limit"))
     == ["Up to {largest} teeth fit inside. The dashed circle marks the tightest spot."]
   expect tab.count(css(".tightest")) == 1
@@ -52,10 +52,10 @@ test "each side is offered its own wheels, from 8 teeth up" {
   tab.type("Smoothing", each("14", "28"))
   for side in ["Inside", "Outside"] {
     tab.click(side)
-    ring = ring_teeth(tab).cut(' ').0.to_int() else panic("a number")
-    largest = tab.attribute("Teeth", "max")?.to_int() else panic("a number")
+    [ring] = counts_in(ring_teeth(tab)) else panic("one count")
+    largest = slider_end(tab, "Teeth")
     expect tab.attribute("Teeth", "min") == "8"
-    offered = tab.texts(css(".suggestion small")).map(text => text.cut(' ').0.to_int())
+    offered = tab.texts(css(".suggestion small")).map(text => counts_in(text).first())
     expect offered == plain_suggestions(ring, largest)
   }
 }
@@ -64,9 +64,9 @@ test "more smoothing makes room for larger wheels" {
   tab = open_tab("/")
   tab.click("Heart")
   tab.type("Smoothing", "14")
-  expect (tab.attribute("Teeth", "max")?.to_int() else 0) is 12..=22
+  expect slider_end(tab, "Teeth") is 12..=22
   tab.type("Smoothing", "50")
-  expect (tab.attribute("Teeth", "max")?.to_int() else 0) is 46..=64
+  expect slider_end(tab, "Teeth") is 46..=64
 }
 
 test "the shift stops short of the next petal, and starts over with a new wheel" {
@@ -120,26 +120,18 @@ test "a loop with a narrow waist sends the wheel outside" {
   expect not tab.is_disabled("Roll")
 }
 
-fn number(tab: BrowserTab, selector: Str, name: Str) -> F64 {
-  tab.attribute(css(selector), name)?.to_float() else panic("a number")
-}
-
-// This goes by the drawing alone. A tooth and its gap lie to either side of the ring's rim.
+// This goes by the drawing alone.
 test "the dashed circle just fits the ring that's drawn, and every wheel on offer is smaller" {
   tab = open_tab("/")
   tab.set_frame_rate(2)
   tab.click(each("Heart", "Clover"))
   tab.click(each("Inside", "Outside"))
   wait(2s)
-  (teeth, _) = (tab.attribute(css(".ring"), "d") else "").cut('Z')
-  points = points_on(teeth)
-  middle = Vector { x: number(tab, ".tightest", "cx"), y: number(tab, ".tightest", "cy") }
-  nearest = List
-    .filled_by(points.size - 1, at => points[at].toward(points[at + 1], 0.5).distance_to(middle))
-    .min()
-  radius = number(tab, ".tightest", "r")
+  middle = Vector { x: read_number(tab, ".tightest", "cx"), y: read_number(tab, ".tightest", "cy") }
+  nearest = drawn_rim(tab).map(point => point.distance_to(middle)).min()
+  radius = read_number(tab, ".tightest", "r")
   expect (nearest else 0.0).is_near(radius, 0.5)
-  expect 2.0 * number(tab, "[aria-label=Teeth]", "max") == radius - 4.0
+  expect 2.0 * F64(slider_end(tab, "Teeth")) == radius - 4.0
 }
 
 test "the keyboard shows the sliders' tips" {
