@@ -1,7 +1,7 @@
 import math { tau }
 import random
 import ./fit { Side }
-import ./helpers { c_of_thickness, ellipse, polygon }
+import ./helpers { ellipse, letter_c, polygon }
 import ./shapes { Shape }
 
 // The radius of the smallest circle through three neighboring points, among the bends that curl
@@ -66,16 +66,9 @@ test "a square's corners are rounded as far as was asked, and its sides stay put
   expect Bounds.of(ring.points()).reach().is_near(300.0, 15.0)
 }
 
-// The outline of a letter C, which follows part of a circle about the middle of the paper.
-fn letter_c(radius: F64, half_width: F64, turns: F64) -> List<Vector> {
-  arc = List.filled_by(100, index => Vector.at_angle(tau * turns * F64(index) / 99.0))
-  arc.map(direction => direction * (radius + half_width))
-    + arc.reversed().map(direction => direction * (radius - half_width))
-}
-
 // Its ends are too sharp, so they wear back, and it has to thicken to keep its area.
 test "a letter C stays where it was drawn" {
-  ring = cut(closed(letter_c(300.0, 40.0, 0.95)), usual_smoothing)
+  ring = cut(closed(letter_c(80.0, radius: 340.0, from: 0.0, sweep: 0.95 * tau)), usual_smoothing)
   expect Bounds.of(ring.points()).reach().is_near(340.0, 45.0)
 }
 
@@ -91,9 +84,10 @@ test "any curved band makes a ring round the place where it was drawn" (
   smoothing: Smoothing,
 ) {
   set_time_limit(120s)
-  turns = F64(percent) / 100.0
-  ring = cut(closed(letter_c(F64(radius), F64(half_width), turns)), smoothing)
-  expect encloses(ring.points(), Vector.at_angle(tau * turns / 2.0) * F64(radius))
+  sweep = tau * (F64(percent) / 100.0)
+  band = letter_c(F64(2 * half_width), radius: F64(radius + half_width), from: 0.0, sweep: sweep)
+  ring = cut(closed(band), smoothing)
+  expect encloses(ring.points(), Vector.at_angle(sweep / 2.0) * F64(radius))
 }
 
 // How far the sketch gets from the ring's points. This shares no code with the cutter's measure.
@@ -108,15 +102,15 @@ fn setting_and_teeth(stroke: [Vector], present: Smoothing) -> (Int, Int)? {
 }
 
 test "a thin C is cut at the highest setting that keeps its ends" {
-  sketch = closed(c_of_thickness(90.0))
+  sketch = closed(letter_c(90.0))
   expect stray(sketch, cut(sketch, 22)).is_near(173.0, 3.0)
   expect stray(sketch, cut(sketch, 20)).is_near(106.0, 3.0)
-  expect setting_and_teeth(c_of_thickness(90.0), each(20, 22, 28)) == (20, 252)
+  expect setting_and_teeth(letter_c(90.0), each(20, 22, 28)) == (20, 252)
 }
 
 test "a thick C keeps its setting, and a very thin one has no faithful ring" {
-  expect setting_and_teeth(c_of_thickness(160.0), 28) == (28, 252)
-  expect setting_and_teeth(c_of_thickness(30.0), 28) is none
+  expect setting_and_teeth(letter_c(160.0), 28) == (28, 252)
+  expect setting_and_teeth(letter_c(30.0), 28) is none
 }
 
 test "resizing or moving a loop doesn't count against its ring" {
@@ -131,7 +125,7 @@ test "resizing or moving a loop doesn't count against its ring" {
 }
 
 test "a thin C that has to be moved is judged where it was drawn" {
-  far_off = c_of_thickness(90.0).map(point => point - Vector { x: 500.0 })
+  far_off = letter_c(90.0).map(point => point - Vector { x: 500.0 })
   expect setting_and_teeth(far_off, 28) == (20, 252)
 }
 
@@ -142,7 +136,7 @@ test "any C gets the ring that a plain search of the slider's settings finds" (
   present: Smoothing,
 ) {
   set_time_limit(180s)
-  sketch = closed(c_of_thickness(F64(thickness)))
+  sketch = closed(letter_c(F64(thickness)))
   settings = List.filled_by(47, index => 60 - index).filter_map(it => Smoothing.of(it))
   best = settings
     .filter(it => it == present or (it < present and it % 2 == 0))

@@ -1,7 +1,7 @@
 import json
 import test_tabs { BrowserTab, becomes_true, css }
 import ./album { Kept }
-import ./helpers { attribute, numbers, traced }
+import ./helpers { attribute, distance_to_box, numbers, traced }
 import ./page_helpers {
   keep_sheet, open_on_circle, open_on_dense_circle, open_on_tea_card, open_with_two_passes,
   roll_to_the_end, roll_wheel,
@@ -204,16 +204,7 @@ test "in the PNG nothing is in the margin, and no letter is within 3 mm of the l
   box = Bounds.of(letters)
   expect letters.size > 5000 and box.middle().distance_to(Vector { x: 52.5, y: 74.0 }) < 3.0
   [line] = lines_of(svg) else panic("one pass")
-  gap = line.points
-      .map(
-        point => Vector {
-          x: point.x - point.x.clamp(box.low.x, box.high.x),
-          y: point.y - point.y.clamp(box.low.y, box.high.y),
-        }.length()
-      )
-      .min()
-    else 0.0
-  expect 3.0 - mm_per_pixel < gap - line.reach < 5.5
+  expect 3.0 - mm_per_pixel < distance_to_box(line.points, box) - line.reach < 5.5
 }
 
 // Cream's Gold is #a87400, and one line of ink is 80% opaque.

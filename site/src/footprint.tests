@@ -1,6 +1,6 @@
 import ./cutter
 import ./fit { Side }
-import ./helpers { pattern_on, round_ring, traced }
+import ./helpers { distance_to_box, pattern_on, round_ring, traced }
 import ./paths
 import ./pattern { Setup }
 import ./pens { Nib, Pen }
@@ -44,18 +44,9 @@ test "ink is found near a box just when the written line comes that near" {
     (0.0, 0.0, 4.0, 2.0), (0.0, 20.0, 30.0, 9.0), (-600.0, 500.0, 5.0, 5.0),
     (0.0, 0.0, 900.0, 900.0),
   ] {
-    nearest = points
-        .map(
-          point => Vector {
-            x: max(0.0, (point.x - x).abs() - half_width),
-            y: max(0.0, (point.y - y).abs() - half_height),
-          }.length()
-        )
-        .min()
-      else panic("there's a line")
-    gap = nearest - pass.pen.nib.width / 2.0
     half = Vector { x: half_width, y: half_height }
     box = Bounds { low: Vector { x, y } - half, high: Vector { x, y } + half }
+    gap = distance_to_box(points, box) - pass.pen.nib.width / 2.0
     expect footprint.comes_within(max(gap, 0.001), box)
     expect gap < 0.1 or not footprint.comes_within(gap - 0.1, box)
   }

@@ -2,7 +2,7 @@ import math { tau }
 import ./outline
 import ./pattern { Pattern, Setup }
 import ./ring { Ring, tooth_pitch }
-import ./vector { Vector }
+import ./vector { Bounds, Vector }
 
 pub fn polygon(corners: [(Int, Int)]) -> List<Vector> {
   corners.map(((x, y)) => Vector { x: F64(x), y: F64(y) })
@@ -68,14 +68,29 @@ pub fn plain_suggestions(ring: Int, largest: Int) -> List<Int?> {
   [sparse, medium, wheels.first_where(wheel => ring.gcd(wheel) == 1)]
 }
 
-// A letter C that's 760 across, and open to the right.
-pub fn c_of_thickness(thickness: F64, count: Size = 100) -> List<Vector> {
-  arc = List.filled_by(
-    count,
-    index => Vector.at_angle(0.6 + (tau - 1.2) * F64(index) / F64(count - 1)),
-  )
-  arc.map(direction => direction * 380.0)
-    + arc.reversed().map(direction => direction * (380.0 - thickness))
+// A letter C about the middle of the paper, whose outer edge has this radius. It sweeps
+// clockwise from an angle, and unless those are given, it's 760 across and open to the right.
+pub fn letter_c(
+  thickness: F64,
+  radius: F64 = 380.0,
+  from: F64 = 0.6,
+  sweep: F64 = tau - 1.2,
+  count: Size = 100,
+) -> List<Vector> {
+  arc = List.filled_by(count, index => Vector.at_angle(from + sweep * F64(index) / F64(count - 1)))
+  arc.map(direction => direction * radius)
+    + arc.reversed().map(direction => direction * (radius - thickness))
+}
+
+// How near the points come to a box. This shares no code with the page's own measure.
+pub fn distance_to_box(points: [Vector], box: Bounds) -> F64 {
+  distances = points.map(point => {
+    across = point.x - point.x.clamp(box.low.x, box.high.x)
+    down = point.y - point.y.clamp(box.low.y, box.high.y)
+    (across * across + down * down).sqrt()
+  })
+
+  distances.min() else panic("there are points")
 }
 
 // Points less than half a pixel apart along a path of M, C and S commands.

@@ -1,5 +1,5 @@
 import test_tabs { BrowserTab, css, open_tab, wait }
-import ./helpers { c_of_thickness, ellipse }
+import ./helpers { ellipse, letter_c }
 import ./page_helpers { draw, keep_sheet, ring_teeth, roll_to_the_end }
 
 with test_tabs
@@ -7,7 +7,7 @@ with test_tabs
 const lowered = "Lowered Smoothing to 20 to keep the shape."
 const too_thin = "Part of that loop was too thin to keep."
 
-fn draw_c(tab: BrowserTab, thickness: F64) { draw(tab, c_of_thickness(thickness, count: 40)) }
+fn draw_c(tab: BrowserTab, thickness: F64) { draw(tab, letter_c(thickness, count: 40)) }
 
 fn open_on_thin_c() -> BrowserTab {
   tab = open_tab("/")

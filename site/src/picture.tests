@@ -4,7 +4,7 @@ import test_tabs { css }
 import ./card { Card, Orientation, PageSize }
 import ./example
 import ./fit { Side }
-import ./helpers { attribute, numbers }
+import ./helpers { attribute, distance_to_box, numbers }
 import ./page_helpers {
   chosen_page, no_room, open_on_circle, open_on_dense_circle, open_on_tea_card, roll_wheel,
 }
@@ -189,15 +189,7 @@ test "by the SVG's text, no ink is in the margin, and words a point larger would
 // The millimetres between the ink and a box whose size is in points.
 fn gap(lines: [print_helpers.Line], middle: Vector, box: Vector) -> F64 {
   half = box * (25.4 / 144.0)
-  lines
-      .flat_map(
-        line => line.points.map(
-          point => Vector {
-            x: max(0.0, (point.x - middle.x).abs() - half.x),
-            y: max(0.0, (point.y - middle.y).abs() - half.y),
-          }.length() - line.reach
-        )
-      )
-      .min()
+  words = Bounds { low: middle - half, high: middle + half }
+  lines.map(line => distance_to_box(line.points, words) - line.reach).min()
     else panic("there's ink")
 }

@@ -1,5 +1,5 @@
 import ./example
-import ./helpers { c_of_thickness, ellipse }
+import ./helpers { ellipse, letter_c }
 import ./shapes { Shape }
 
 // The example's passes, and then one on a heart, with a star lying on the paper.
@@ -30,8 +30,7 @@ test "a sheet reads back just as it was, and each ring is saved once" {
 }
 
 test "a lowered Smoothing reads back, with the setting before it" {
-  shape =
-    Loop.faithful(cutter.closed(c_of_thickness(90.0)), 28) else panic("it has a faithful ring")
+  shape = Loop.faithful(cutter.closed(letter_c(90.0)), 28) else panic("it has a faithful ring")
   expect shape.smoothing == 20 and shape.lowered_from == 28
   expect read(json.encode(SavedSheet.of(Sheet(shape))))?.restored() == Sheet(shape)
 }
