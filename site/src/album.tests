@@ -1,14 +1,14 @@
 import test_tabs { BrowserTab, becomes_true, css, open_tab, wait }
 import ./example
 import ./page_helpers {
-  blue_pass, gold_pass, inked, keep_sheet, open_on_circle, open_with_two_passes,
+  blue_pass, gold_pass, inked, keep_sheet, open_album, open_on_circle, open_with_two_passes,
 }
 
 with test_tabs
 
 test "an empty album says how to fill it" {
   tab = open_on_circle()
-  tab.click("Album")
+  open_album(tab)
   expect becomes_true(
     5s,
     () => tab.is_visible("Nothing here yet. Press Save, and then Keep in album."),
@@ -19,7 +19,7 @@ test "an album whose only sheet can't be read isn't called empty" {
   tab = open_on_circle()
   tab.store_file("album/damaged", `{"at":`.bytes)
   tab.reload()
-  tab.click("Album")
+  open_album(tab)
   expect becomes_true(5s, () => tab.is_visible("1 kept sheet couldn't be read."))
   expect tab.count(css(".album .empty")) == 0
 }
@@ -45,7 +45,7 @@ test "kept sheets outlast a reload, and opening one can be undone" {
   tab.click("Delete pass 2")
   keep_sheet(tab)
   tab.reload()
-  tab.click("Album")
+  open_album(tab)
   expect becomes_true(5s, () => tab.texts(css(".album li small")) == ["1 pass", "2 passes"])
   expect tab.count(css(".album img")) == 2
 
@@ -59,7 +59,7 @@ test "kept sheets outlast a reload, and opening one can be undone" {
 test "a sheet that's taken out can be put back" {
   tab = open_with_two_passes()
   keep_sheet(tab)
-  tab.click("Album")
+  open_album(tab)
   tab.click("Remove sheet 1")
   expect tab.count(css(".album li")) == 0
   tab.click("Put it back")
@@ -69,12 +69,12 @@ test "a sheet that's taken out can be put back" {
 // The caption of each sheet that a fresh visit finds in the album.
 fn after_reload(tab: BrowserTab) -> List<Text> {
   tab.reload()
-  tab.click("Album")
+  open_album(tab)
   expect becomes_true(5s, () => tab.count(css(".album li, .album .empty, .album .trouble")) > 0)
   tab.texts(css(".album li small"))
 }
 
-const no_room = "This browser has no room to keep it. Download it instead."
+const no_room_to_keep = "This browser has no room to keep it. Download it instead."
 
 test "with the browser's storage full, a sheet is never called kept, and older ones stay" {
   set_time_limit(120s)
@@ -87,12 +87,12 @@ test "with the browser's storage full, a sheet is never called kept, and older o
     () => not tab.is_visible("Kept"),
     () => {
       tab.click("Keep in album")
-      expect becomes_true(20s, () => tab.is_visible(no_room))
+      expect becomes_true(20s, () => tab.is_visible(no_room_to_keep))
     },
   )
 
   tab.click("Close")
-  tab.click("Album")
+  open_album(tab)
   expect tab.texts(css(".album li small")) == ["2 passes"]
   expect after_reload(tab) == ["2 passes"]
 }
@@ -103,7 +103,7 @@ test "a sheet that there was no room for can be kept once there is" {
   tab.set_storage_full(true)
   tab.click("Save")
   tab.click("Keep in album")
-  expect becomes_true(20s, () => tab.is_visible(no_room))
+  expect becomes_true(20s, () => tab.is_visible(no_room_to_keep))
   tab.click("Close")
   tab.set_storage_full(false)
   keep_sheet(tab)
@@ -115,7 +115,7 @@ test "a sheet that there's no room to put back is offered until there is" {
   tab = open_with_two_passes()
   keep_sheet(tab)
   tab.set_storage_full(true)
-  tab.click("Album")
+  open_album(tab)
   tab.click("Remove sheet 1")
   wait(1s)
   tab.click("Put it back")

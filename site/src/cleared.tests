@@ -3,40 +3,20 @@ import random
 import test_tabs { BrowserTab, becomes_true, css, open_tab, wait }
 import ./helpers { PlainList, counts_in }
 import ./page_helpers {
-  blue_pass, chosen_page, gold_pass, inked, keep_sheet, open_on_circle, open_on_tea_card,
-  open_with_two_passes, roll_to_the_end, words_outcome,
+  blue_pass, chosen_page, close_dialog, gold_pass, inked, keep_sheet, notices, open_album,
+  open_on_circle, open_on_tea_card, open_sheet, open_with_two_passes, pass_rows, roll_wheel,
+  words_outcome,
 }
 
 with test_tabs
 
 const only_undo = "This browser wouldn't store that sheet, so only Undo can bring it back."
 
-fn roll(tab: BrowserTab, teeth: Int) {
-  tab.type("Teeth", "{teeth}")
-  roll_to_the_end(tab)
-}
-
 fn roll_and_clear(tab: BrowserTab, wheels: [Int]) {
   for teeth in wheels {
-    roll(tab, teeth)
+    roll_wheel(tab, teeth)
     tab.click("Clear")
   }
-}
-
-fn open_album(tab: BrowserTab) {
-  tab.click("Album")
-  wait(1s)
-}
-
-fn close_album(tab: BrowserTab) {
-  tab.click("Close")
-  wait(1s)
-}
-
-fn open_sheet(tab: BrowserTab, name: Str) {
-  open_album(tab)
-  tab.click("Open {name}")
-  wait(1s)
 }
 
 // The first wheel of each sheet that the open album shows as cleared, from what's stored.
@@ -52,10 +32,10 @@ fn wheels_shown(tab: BrowserTab) -> List<Int> {
   wheels
 }
 
-fn listed(tab: BrowserTab) -> List<Int> {
+fn cleared_wheels(tab: BrowserTab) -> List<Int> {
   open_album(tab)
   wheels = wheels_shown(tab)
-  close_album(tab)
+  close_dialog(tab)
   wheels
 }
 
@@ -72,16 +52,16 @@ test "a cleared sheet outlasts a reload, isn't called kept, and is listed once" 
   wait(1s)
   tab.click("Save")
   expect tab.is_enabled("Keep in album")
-  close_album(tab)
+  close_dialog(tab)
   tab.click("Clear")
-  expect listed(tab) == [30]
+  expect cleared_wheels(tab) == [30]
 }
 
 test "the example, a kept sheet and a bare one aren't listed" {
   set_time_limit(120s)
   tab = open_tab("/")
   tab.click("Clear")
-  roll(tab, 20)
+  roll_wheel(tab, 20)
   keep_sheet(tab)
   tab.reload()
   tab.click("Clear")
@@ -98,31 +78,29 @@ test "a sixth sheet pushes out the oldest, unless that's being opened, and never
   open_album(tab)
   kept = "album/{tab.attribute(css(".kept li"), "data-id") else ""}"
   as_kept = tab.stored_file(kept) else panic("it's stored")
-  close_album(tab)
+  close_dialog(tab)
   tab.click("Clear")
   roll_and_clear(tab, [20, 21, 22, 23, 24, 25])
-  expect listed(tab) == [25, 24, 23, 22, 21]
+  expect cleared_wheels(tab) == [25, 24, 23, 22, 21]
 
-  roll(tab, 26)
+  roll_wheel(tab, 26)
   open_sheet(tab, "cleared sheet 5")
   expect tab.texts(css("#gearing")) == ["21 teeth on 156 make 52 petals"] and inked(tab).size == 1
-  expect listed(tab) == [26, 25, 24, 23, 22, 21]
+  expect cleared_wheels(tab) == [26, 25, 24, 23, 22, 21]
   expect tab.stored_file(kept) == as_kept
   open_sheet(tab, "sheet 1")
-  expect inked(tab) == [gold_pass, blue_pass] and listed(tab) == [21, 26, 25, 24, 23, 22]
+  expect inked(tab) == [gold_pass, blue_pass] and cleared_wheels(tab) == [21, 26, 25, 24, 23, 22]
 }
 
 // The table has 25, and the list has the five before it.
 fn open_on_a_sixth() -> BrowserTab {
   tab = open_on_circle()
   roll_and_clear(tab, [20, 21, 22, 23, 24])
-  roll(tab, 25)
+  roll_wheel(tab, 25)
   tab
 }
 
-fn wheels_on_table(tab: BrowserTab) -> List<Int> {
-  tab.texts(css(".pass-row small")).map(row => counts_in(row)[0])
-}
+fn wheels_on_table(tab: BrowserTab) -> List<Int> { pass_rows(tab).map(row => counts_in(row)[0]) }
 
 test "looking at the oldest sheet doesn't lose it, and only a new one pushes any out" {
   set_time_limit(180s)
@@ -132,13 +110,14 @@ test "looking at the oldest sheet doesn't lose it, and only a new one pushes any
   tab.click("Undo")
   tab.reload()
   expect wheels_on_table(tab) == [25]
-  expect listed(tab) == [25, 24, 23, 22, 21, 20] and listed(second) == [25, 24, 23, 22, 21, 20]
+  expect cleared_wheels(tab) == [25, 24, 23, 22, 21, 20]
+    and cleared_wheels(second) == [25, 24, 23, 22, 21, 20]
   open_sheet(tab, "cleared sheet 5")
-  expect wheels_on_table(tab) == [21] and listed(tab) == [25, 24, 23, 22, 21, 20]
+  expect wheels_on_table(tab) == [21] and cleared_wheels(tab) == [25, 24, 23, 22, 21, 20]
   tab.click("Clear")
-  expect listed(tab) == [21, 25, 24, 23, 22, 20]
+  expect cleared_wheels(tab) == [21, 25, 24, 23, 22, 20]
   roll_and_clear(tab, [26])
-  expect listed(tab) == [26, 21, 25, 24, 23]
+  expect cleared_wheels(tab) == [26, 21, 25, 24, 23]
 }
 
 test "the list agrees with a plain one, through sessions of clearing and opening at random" {
@@ -150,7 +129,7 @@ test "the list agrees with a plain one, through sessions of clearing and opening
     if on_table is none or rng.below(2) == 0 {
       if on_table is not none { tab.click("Delete pass 1") }
       teeth = 20 + rng.below(12)
-      roll(tab, teeth)
+      roll_wheel(tab, teeth)
       on_table = teeth
     }
 
@@ -173,7 +152,7 @@ test "the list agrees with a plain one, through sessions of clearing and opening
     }
 
     if rng.below(4) == 0 { tab.reload() }
-    expect listed(tab) == model.sheets and wheels_on_table(tab).first() == on_table
+    expect cleared_wheels(tab) == model.sheets and wheels_on_table(tab).first() == on_table
   }
 }
 
@@ -185,7 +164,7 @@ test "the oldest of six outlasts another's being put back, and being opened as a
   keep_sheet(tab)
   tab.click("Clear")
   roll_and_clear(tab, [21, 22, 23, 24])
-  roll(tab, 25)
+  roll_wheel(tab, 25)
   open_sheet(tab, "sheet 1")
   open_album(tab)
   tab.click("Remove cleared sheet 1")
@@ -193,7 +172,7 @@ test "the oldest of six outlasts another's being put back, and being opened as a
   tab.click("Put it back")
   wait(1s)
   tab.reload()
-  expect listed(tab) == [25, 24, 23, 22, 21, 20]
+  expect cleared_wheels(tab) == [25, 24, 23, 22, 21, 20]
 }
 
 test "a sheet that's there already moves to the front, but not if it stays on the table" {
@@ -201,9 +180,9 @@ test "a sheet that's there already moves to the front, but not if it stays on th
   tab = open_on_circle()
   roll_and_clear(tab, [20, 21, 22])
   for _ in 0..2 { open_sheet(tab, "cleared sheet 3") }
-  expect listed(tab) == [22, 21, 20]
+  expect cleared_wheels(tab) == [22, 21, 20]
   tab.click("Clear")
-  expect listed(tab) == [20, 22, 21]
+  expect cleared_wheels(tab) == [20, 22, 21]
 }
 
 test "Undo and Redo leave the list alone" {
@@ -211,9 +190,9 @@ test "Undo and Redo leave the list alone" {
   tab = open_on_circle()
   roll_and_clear(tab, [20, 21])
   for _ in 0..3 { tab.click("Undo") }
-  expect inked(tab).size == 1 and listed(tab) == [21, 20]
+  expect inked(tab).size == 1 and cleared_wheels(tab) == [21, 20]
   tab.click("Redo")
-  expect inked(tab) == [] and listed(tab) == [21, 20]
+  expect inked(tab) == [] and cleared_wheels(tab) == [21, 20]
 }
 
 test "a removed sheet can be put back in its place, and one that was pushed out stays out" {
@@ -227,7 +206,7 @@ test "a removed sheet can be put back in its place, and one that was pushed out 
   if is_put_back { tab.click("Put it back") }
   wait(1s)
   tab.reload()
-  expect listed(tab)
+  expect cleared_wheels(tab)
     == if is_put_back { [25, 24, 23, 22, 21].list() } else { [25, 23, 22, 21].list() }
 }
 
@@ -237,19 +216,19 @@ test "with storage full, the sheet still goes, the list stays, and the page says
   roll_and_clear(tab, [20, 21, 22, 23, 24])
   wait(1s)
   tab.set_storage_full(true)
-  roll(tab, 30)
+  roll_wheel(tab, 30)
   is_cleared = each(true, false)
   if is_cleared { tab.click("Clear") } else { open_sheet(tab, "cleared sheet 1") }
   expect becomes_true(5s, () => tab.is_visible(only_undo))
   expect inked(tab).size == if is_cleared { 0 } else { 1 }
-  expect not inked(tab).has(gold_pass) and listed(tab) == [24, 23, 22, 21, 20]
+  expect not inked(tab).has(gold_pass) and cleared_wheels(tab) == [24, 23, 22, 21, 20]
   tab.click("Undo")
   expect inked(tab) == [gold_pass]
 
   tab.set_storage_full(false)
   wait(20s)
   tab.click("Clear")
-  expect listed(tab) == [30, 24, 23, 22, 21] and not tab.is_visible(only_undo)
+  expect cleared_wheels(tab) == [30, 24, 23, 22, 21] and not tab.is_visible(only_undo)
 }
 
 test "with storage full, there's no warning for a sheet that's listed already" {
@@ -260,10 +239,10 @@ test "with storage full, there's no warning for a sheet that's listed already" {
   tab.set_storage_full(true)
   tab.click("Clear")
   wait(5s)
-  expect not tab.is_visible(only_undo) and listed(tab) == [22, 21, 20]
+  expect not tab.is_visible(only_undo) and cleared_wheels(tab) == [22, 21, 20]
   open_sheet(tab, "cleared sheet 2")
   expect wheels_on_table(tab) == [21]
-  roll(tab, 30)
+  roll_wheel(tab, 30)
   tab.click("Clear")
   expect becomes_true(5s, () => tab.is_visible(only_undo))
 }
@@ -275,23 +254,23 @@ test "with storage full, the page warns of just the sheets that a reload would l
   is_cleared = each(true, false)
   tab = open_on_circle()
   tab.set_frame_rate(4)
-  roll(tab, 19)
+  roll_wheel(tab, 19)
   keep_sheet(tab)
   tab.click("Clear")
   roll_and_clear(tab, [20, 21, 22, 23, 24])
-  roll(tab, 25)
+  roll_wheel(tab, 25)
   open_sheet(tab, "cleared sheet 5")
   tab.set_storage_full(true)
-  roll(tab, 30)
+  roll_wheel(tab, 30)
   tab.click("Save")
   tab.click("Keep in album")
-  expect becomes_true(20s, () => tab.count(css(".toast")) == 1)
-  close_album(tab)
+  expect becomes_true(20s, () => notices(tab).size == 1)
+  close_dialog(tab)
   tab.click("Delete pass 2")
 
   for teeth in [19, 20, 26, 26, 25, 24, 22, 21] {
     if wheels_on_table(tab).size == 1 { tab.click("Delete pass 1") }
-    roll(tab, teeth)
+    roll_wheel(tab, teeth)
     if is_cleared { tab.click("Clear") } else { open_sheet(tab, "cleared sheet 3") }
     wait(5s)
     expect tab.is_visible(only_undo) == (teeth == 26)
@@ -299,7 +278,7 @@ test "with storage full, the page warns of just the sheets that a reload would l
   }
 
   tab.reload()
-  expect listed(tab) == [25, 24, 23, 22, 21, 20]
+  expect cleared_wheels(tab) == [25, 24, 23, 22, 21, 20]
 }
 
 test "every tab sees the list, and two that clear in turn lose nothing" {
@@ -310,7 +289,8 @@ test "every tab sees the list, and two that clear in turn lose nothing" {
     roll_and_clear(if teeth % 2 == 0 { first } else { second }, [teeth])
   }
 
-  expect listed(first) == [25, 24, 23, 22, 21] and listed(second) == [25, 24, 23, 22, 21]
+  expect cleared_wheels(first) == [25, 24, 23, 22, 21]
+    and cleared_wheels(second) == [25, 24, 23, 22, 21]
 }
 
 test "a sheet that two tabs stored at the same moment is listed once" {
@@ -321,22 +301,22 @@ test "a sheet that two tabs stored at the same moment is listed once" {
   open_album(tab)
   id = tab.attribute(css(".cleared li"), "data-id") else panic("an id")
   tab.store_file("cleared/twin", tab.stored_file("cleared/{id}")?.body else panic("it's stored"))
-  close_album(tab)
-  expect listed(tab) == [20] and listed(second) == [20]
+  close_dialog(tab)
+  expect cleared_wheels(tab) == [20] and cleared_wheels(second) == [20]
 }
 
 test "a cleared sheet that can't be read is reported" {
   tab = open_on_circle()
   tab.store_file("cleared/damaged", `{"at":`.bytes)
   tab.reload()
-  tab.click("Album")
+  open_album(tab)
   expect becomes_true(5s, () => tab.is_visible("1 cleared sheet couldn't be read."))
 }
 
 test "a sheet whose passes are all hidden is listed too" {
   set_time_limit(120s)
   tab = open_on_circle()
-  roll(tab, 20)
+  roll_wheel(tab, 20)
   tab.click("Hide pass 1")
   tab.click("Clear")
   open_album(tab)
@@ -348,7 +328,7 @@ fn is_called_kept(tab: BrowserTab) -> Bool {
   wait(1s)
   is_kept = tab.is_visible("Kept")
   expect tab.is_visible("Keep in album") != is_kept
-  close_album(tab)
+  close_dialog(tab)
   is_kept
 }
 

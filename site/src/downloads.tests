@@ -3,8 +3,8 @@ import test_tabs { BrowserTab, becomes_true, css }
 import ./album { Kept }
 import ./helpers { attribute, distance_to_box, numbers, traced }
 import ./page_helpers {
-  keep_sheet, open_on_circle, open_on_dense_circle, open_on_tea_card, open_with_two_passes,
-  roll_to_the_end, roll_wheel,
+  keep_sheet, open_album, open_on_circle, open_on_dense_circle, open_on_tea_card,
+  open_with_two_passes, roll_to_the_end, roll_wheel,
 }
 import ./png_helpers { Image }
 import ./print_helpers { lines_of }
@@ -17,7 +17,7 @@ fn download_both(tab: BrowserTab) -> (Text, Image) {
 }
 
 fn kept_thumbnail(tab: BrowserTab) -> Image {
-  tab.click("Album")
+  open_album(tab)
   id = tab.attribute(css(".album li"), "data-id") else panic("one tile")
   record = tab.stored_file("album/{id}") else panic("it's stored")
   png_helpers.decode(json.try_decode<Kept>(record.text())?.thumbnail else panic("it reads"))
@@ -189,7 +189,7 @@ test "in the PNG nothing is in the margin, and no letter is within 3 mm of the l
   )
   if words.contains("🎂") {
     for button in ["Clear", "Frame"] { tab.click(button) }
-    roll_wheel(tab, 23, 100)
+    roll_wheel(tab, 23, hole: 100)
   }
 
   tab.type("Words", "")

@@ -5,8 +5,8 @@ import ./card { Card, Orientation, PageSize }
 import ./example
 import ./helpers { ellipse, polygon }
 import ./page_helpers {
-  begin_stroke_on_screen, draw, draw_on_screen, inked, open_on_circle, open_on_dense_circle,
-  ring_teeth, roll_wheel,
+  begin_stroke_on_screen, draw, draw_on_screen, inked, notices, open_on_circle,
+  open_on_dense_circle, ring_teeth, roll_wheel, saved_sheet,
 }
 import ./saved { SavedSheet }
 import ./vector { Bounds, Vector }
@@ -15,10 +15,6 @@ with test_tabs
 
 const square =
   polygon([(15, 15), (85, 15), (85, 85), (15, 85), (15, 15)]).map(corner => corner / 100.0)
-
-fn stored_sheet(tab: BrowserTab) -> SavedSheet {
-  saved.read(tab.stored(:unsent, "sheet") else "") else panic("a sheet is stored")
-}
 
 fn expect_ring(tab: BrowserTab, teeth: Int, largest_wheel: Int) {
   expect ring_teeth(tab) == "{teeth} teeth" and tab.value("Smoothing") == "28"
@@ -41,7 +37,7 @@ test "on a first visit, a square makes the same ring on A6 as on Free" {
   tab.click(each("Upright", "Sideways"))
   draw_on_screen(tab, square)
   expect_ring(tab, 240, 32)
-  expect stored_sheet(tab).rings == stored_sheet(on_free).rings and inked(tab) == []
+  expect saved_sheet(tab).rings == saved_sheet(on_free).rings and inked(tab) == []
 }
 
 test "a square that's drawn again and again on a bare page makes the same ring each time" {
@@ -61,7 +57,7 @@ test "over someone's own lace, a ring lies where it was drawn on the page" {
   first_lap = tab.attribute(css(".pass path:first-of-type"), "d")
   draw(tab, ellipse(192.0, 192.0, count: 40))
   expect ring_teeth(tab) == "96 teeth"
-  ring = stored_sheet(tab).restored()?.shape.ring else panic("it reads")
+  ring = saved_sheet(tab).restored()?.shape.ring else panic("it reads")
   expect ring.points().all(point => point.length().is_near(192.0, 3.0))
   expect inked(tab) == ["#ffd166 1.4 31"]
   expect tab.attribute(css(".pass path:first-of-type"), "d") == first_lap
@@ -79,7 +75,7 @@ fn open_on(scene: Scene, browser: Str) -> BrowserTab {
   tab.click("Outside")
   tab.type("Teeth", "64")
   if scene == :large_wheel { return tab }
-  roll_wheel(tab, 52, 150)
+  roll_wheel(tab, 52, hole: 150)
   tab.click("Hide pass 1")
   tab.click("Inside")
   tab
@@ -97,7 +93,7 @@ fn outcome(tab: BrowserTab, shares: [Vector]) -> (SavedSheet, List<Text>) {
 
   expect shown.distance_to(shares[0] * stage.width) < 1.0
   tab.pointer_up()
-  (SavedSheet { ..stored_sheet(tab), card: Card {} }, tab.texts(css("[data-kind]")))
+  (SavedSheet { ..saved_sheet(tab), card: Card {} }, notices(tab))
 }
 
 test "with no lace of someone's own showing, no page changes what a stroke gives" {

@@ -1,8 +1,6 @@
 import test_tabs { BrowserTab, css, open_tab, wait }
 import ./helpers { points_on }
-import ./page_helpers {
-  laps, open_on_circle, open_on_dense_circle, read_attribute, roll_to_the_end,
-}
+import ./page_helpers { laps, open_on_circle, open_on_dense_circle, read_attribute, roll_wheel }
 
 with test_tabs
 
@@ -36,9 +34,7 @@ test "the gears have the teeth that the page says, and mesh, with the ring's ban
 test "the view stays back for wide lace after its wheel is put away" {
   tab = open_on_circle()
   tab.click("Outside")
-  tab.type("Teeth", "52")
-  tab.type("Pen hole", "150")
-  roll_to_the_end(tab)
+  roll_wheel(tab, 52, hole: 150)
   tab.click("Inside")
 
   // The pen reached 312 + 104 + 156 from the middle.

@@ -2,7 +2,8 @@ import math { tau }
 import test_tabs { BrowserTab, css, open_tab, wait }
 import ./helpers { ellipse, polygon }
 import ./page_helpers {
-  begin_stroke, draw, drawn_teeth, laps, move_along, open_on_circle, pixels, read_count, ring_teeth,
+  begin_stroke, draw, drawn_teeth, laps, move_along, notices, open_on_circle, pixels, read_count,
+  ring_teeth,
 }
 import ./vector { Bounds }
 
@@ -40,9 +41,9 @@ test "a line, a sliver or a speck is refused with advice, and a click does nothi
   tab = open_on_circle()
   draw(tab, polygon([(0, 0)]))
   draw(tab, polygon([(0, 0), (5, 0), (10, 0)]))
-  expect tab.count(css(".toast")) == 0
+  expect notices(tab) == []
   draw(tab, polygon([(-300, 0), (0, 0), (300, 0)]))
-  expect tab.is_visible(not_a_loop) and tab.count(css(".toast")) == 1
+  expect notices(tab) == [not_a_loop]
   draw(tab, polygon([(-300, 0), (300, 0), (-290, 0)]))
   expect tab.is_visible("That loop is too thin for a ring. Give it more room inside.")
   draw(tab, ellipse(20.0, 20.0, count: 8))
@@ -63,7 +64,7 @@ test "a swipe up a phone's paper leaves the ring and its lace alone" {
 
   tab.finger_up()
   expect ring_teeth(tab) == "168 teeth" and tab.count(css(".pass")) == 4
-  expect tab.is_visible(not_a_loop) and tab.count(css(".toast")) == 1
+  expect notices(tab) == [not_a_loop]
   expect tab.is_disabled("Undo") and tab.is_visible("Pause")
 }
 

@@ -35,7 +35,7 @@ test "with no visible ink the page is fitted round the ring, whatever is preview
   tab.click("A4")
   tab.click("Outside")
   expect_page(tab, 691.0, 977.0, 32.9)
-  roll_wheel(tab, 32, 88)
+  roll_wheel(tab, 32, hole: 88)
   expect_page(tab, 959.0, 1356.0, 45.6)
   tab.click("Hide pass 1")
   expect_page(tab, 691.0, 977.0, 32.9)

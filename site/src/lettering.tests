@@ -2,7 +2,7 @@ import test_tabs { css }
 import ./card { Card }
 import ./helpers { pattern_on, round_ring }
 import ./page_helpers {
-  inked, no_room, open_on_dense_circle, open_on_tea_card, roll_wheel, words_outcome,
+  inked, no_room_for_words, open_on_dense_circle, open_on_tea_card, roll_wheel, words_outcome,
 }
 import ./pattern { Setup }
 import ./pens { Pen }
@@ -68,7 +68,7 @@ test "on the table, each line is centered, and the block is on the page's middle
   tab = open_on_tea_card()
   tab.click("Heart")
   tab.click("Outside")
-  roll_wheel(tab, 12, 150)
+  roll_wheel(tab, 12, hole: 150)
   tab.click("Hide pass 1")
   page = tab.bounding_box(css(".page-edge"))
   [first, second] = tab.bounding_boxes(css(".words text")) else panic("two lines")
@@ -83,8 +83,8 @@ test "words that can't be shown stay typed, and the page says why" with test_tab
   tab = open_on_dense_circle()
   tab.click("A4")
   tab.type("Words", "Hi")
-  roll_wheel(tab, 61, 150)
-  expect words_outcome(tab) == no_room and tab.count(css(".words")) == 0
+  roll_wheel(tab, 61, hole: 150)
+  expect words_outcome(tab) == no_room_for_words and tab.count(css(".words")) == 0
   for (button, outcome, shown) in [
     ("Hide pass 2", "Set at 48 points.", 1),
     ("Free", "Choose a page to show the words.", 0),

@@ -1,6 +1,6 @@
 import test_tabs { BrowserTab, css, open_tab, wait }
 import ./helpers { ellipse, letter_c }
-import ./page_helpers { draw, keep_sheet, ring_teeth, roll_to_the_end }
+import ./page_helpers { draw, keep_sheet, notices, ring_teeth, roll_to_the_end }
 
 with test_tabs
 
@@ -73,10 +73,10 @@ test "a thick C is cut without a word, and one that's too thin is cut as asked, 
   tab = open_tab("/")
   tab.click("Finish now")
   draw_c(tab, 160.0)
-  expect reading(tab) == "252 teeth at 28" and tab.count(css(".toast")) == 0
+  expect reading(tab) == "252 teeth at 28" and notices(tab) == []
   draw_c(tab, 30.0)
   expect reading(tab) == "84 teeth at 28"
-  expect tab.is_visible(too_thin) and tab.count(css(".toast")) == 1
+  expect notices(tab) == [too_thin]
 }
 
 test "a kept sheet is still called kept once the slider has been moved and put back" {

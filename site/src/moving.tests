@@ -3,17 +3,15 @@ import random
 import test_tabs { BrowserTab, css, open_tab, role, wait }
 import ./helpers { counts_in }
 import ./page_helpers {
-  blue_pass, chosen_page, gold_pass, inked, keep_sheet, open_on_circle, open_with_two_passes,
-  read_attribute, ring_teeth, roll_to_the_end, roll_two_passes, roll_wheel, slider_end,
-  words_outcome,
+  blue_pass, chosen_page, gold_pass, inked, keep_sheet, notices, open_album, open_on_circle,
+  open_with_two_passes, pass_rows, read_attribute, ring_teeth, roll_to_the_end, roll_two_passes,
+  roll_wheel, slider_end, words_outcome,
 }
 import ./print_helpers { download_svg, expect_ink, ink_of }
 
 with test_tabs
 
 const move = "Move lace to this ring"
-
-fn listed(tab: BrowserTab) -> List<Text> { tab.texts(css(".pass-row small")) }
 
 // Each visible pass's first lap as it's drawn, from the bottom up.
 fn first_laps(tab: BrowserTab) -> List<Text> {
@@ -25,9 +23,9 @@ fn first_laps(tab: BrowserTab) -> List<Text> {
 // Presses the button once earlier notices have gone, and gives the new ones, oldest first.
 fn move_lace(tab: BrowserTab) -> List<Text> {
   wait(11s)
-  expect tab.count(css("[data-kind]")) == 0
+  expect notices(tab) == []
   tab.click(move)
-  tab.texts(css("[data-kind]")).reversed().map(toast => toast.replace(" ×", ""))
+  notices(tab)
 }
 
 // A first visit from another browser, with the oval borrowed.
@@ -50,7 +48,7 @@ test "moved passes are just the ones that rolling on the new ring gives" {
   expect tab.is_disabled(move)
   tab.click("Oval")
   expect move_lace(tab) == ["Moved 2 passes."]
-  expect listed(tab) == ["32 outside 168 · 4 laps", "30 inside 168 · 5 laps"]
+  expect pass_rows(tab) == ["32 outside 168 · 4 laps", "30 inside 168 · 5 laps"]
   expect tab.is_disabled(move)
   by_hand = open_afresh_on_oval()
   roll_two_passes(by_hand)
@@ -64,29 +62,29 @@ test "a hidden pass stays on its own ring, and can be moved once it shows" {
   tab.click("Oval")
   expect move_lace(tab) == ["Moved 1 pass."] and tab.is_disabled(move)
   tab.click("Show pass 1")
-  expect listed(tab) == ["32 outside 168 · 4 laps", "30 inside 156 · 5 laps"]
+  expect pass_rows(tab) == ["32 outside 168 · 4 laps", "30 inside 156 · 5 laps"]
   expect tab.attribute(css(".pass:nth-of-type(1) path:first-of-type"), "d") == on_circle
   expect move_lace(tab) == ["Moved 1 pass."]
-  expect listed(tab) == ["32 outside 168 · 4 laps", "30 inside 168 · 5 laps"]
+  expect pass_rows(tab) == ["32 outside 168 · 4 laps", "30 inside 168 · 5 laps"]
 }
 
 // Inside, the star takes up to 35 teeth.
 test "a pass whose wheel is too large stays behind, and the page says why" {
   tab = open_on_circle()
-  for teeth in [36, 35, 52] { roll_wheel(tab, teeth, 88) }
+  for teeth in [36, 35, 52] { roll_wheel(tab, teeth, hole: 88) }
   tab.click("Star")
   expect move_lace(tab) == [
     "Moved 1 pass.",
     "2 passes stayed behind, since their wheels are too large for this ring: 52 inside, 36 inside.",
   ]
-  expect listed(tab)
+  expect pass_rows(tab)
     == ["52 inside 156 · 1 lap", "35 inside 168 · 5 laps", "36 inside 156 · 3 laps"]
   expect tab.is_enabled(move)
 }
 
 test "if no wheel fits, nothing changes, and there's no step to undo" {
   tab = open_on_circle()
-  roll_wheel(tab, 36, 88)
+  roll_wheel(tab, 36, hole: 88)
   tab.click("Star")
   tab.click("Roll")
   tab.click("Pause")
@@ -96,7 +94,7 @@ test "if no wheel fits, nothing changes, and there's no step to undo" {
   ]
   expect tab.is_visible("Resume")
   tab.click("Undo")
-  expect listed(tab) == ["36 inside 156 · 3 laps"]
+  expect pass_rows(tab) == ["36 inside 156 · 3 laps"]
 }
 
 test "a border follows the Frame when the card is turned sideways, and so do the fit and the words" {
@@ -104,7 +102,7 @@ test "a border follows the Frame when the card is turned sideways, and so do the
   tab = open_tab("/")
   tab.click("A6")
   tab.click("Frame")
-  roll_wheel(tab, 23, 100)
+  roll_wheel(tab, 23, hole: 100)
   tab.type("Words", "Happy Birthday")
   tab.click("Sideways")
   upright = ink_of(download_svg(tab))[0]
@@ -112,7 +110,7 @@ test "a border follows the Frame when the card is turned sideways, and so do the
   tab.click("Frame")
   size_before = words_size(tab)
   expect move_lace(tab) == ["Moved 1 pass."]
-  expect listed(tab) == ["23 inside 204 · 23 laps"]
+  expect pass_rows(tab) == ["23 inside 204 · 23 laps"]
   expect_ink(ink_of(download_svg(tab))[0], (11.0, 137.0), (11.0, 94.0), within: 1.0)
   expect words_size(tab) > 2 * size_before
   expect chosen_page(tab) == "Sideways A6 10 mm" and tab.value("Words") == "Happy Birthday"
@@ -128,10 +126,10 @@ test "a Shift beyond the slider's end wraps round" {
   tab.type("Teeth", "26")
   tab.type("Shift", "13")
   roll_to_the_end(tab)
-  expect listed(tab) == ["26 inside 156 · 1 lap"]
+  expect pass_rows(tab) == ["26 inside 156 · 1 lap"]
   tab.click("Oval")
   tab.click(move)
-  expect listed(tab) == ["26 inside 168 · 13 laps"]
+  expect pass_rows(tab) == ["26 inside 168 · 13 laps"]
   by_hand = open_afresh_on_oval()
   by_hand.type("Teeth", "26")
   by_hand.type("Shift", "1")
@@ -143,14 +141,14 @@ test "the page says when a move puts one pass exactly under another, and Undo pa
   set_time_limit(120s)
   shift = each(12, 13, 0)
   tab = open_on_circle()
-  roll_wheel(tab, 26, 88)
+  roll_wheel(tab, 26, hole: 88)
   tab.click("Sky ink")
   tab.type("Shift", "{shift}")
   roll_to_the_end(tab)
   on_circle = first_laps(tab)
   tab.click("Oval")
-  notices = ["Moved 2 passes.", "1 pass now lies exactly under another."]
-  expect move_lace(tab).join(" | ") == notices[..if shift == 12 { 2 } else { 1 }].join(" | ")
+  both = ["Moved 2 passes.", "1 pass now lies exactly under another."]
+  expect move_lace(tab).join(" | ") == both[..if shift == 12 { 2 } else { 1 }].join(" | ")
   expect inked(tab) == ["#ffd166 1.4 13", "#6cb4ff 1.4 13"]
   tab.click("Undo")
   expect first_laps(tab) == on_circle
@@ -158,9 +156,9 @@ test "the page says when a move puts one pass exactly under another, and Undo pa
 
 test "one move can leave a pass behind and cover another, and the page says both" {
   tab = open_on_circle()
-  for teeth in [36, 30] { roll_wheel(tab, teeth, 88) }
+  for teeth in [36, 30] { roll_wheel(tab, teeth, hole: 88) }
   tab.click("Star")
-  roll_wheel(tab, 30, 88)
+  roll_wheel(tab, 30, hole: 88)
   expect move_lace(tab) == [
     "Moved 1 pass.",
     "1 pass stayed behind, since its wheel is too large for this ring: 36 inside.",
@@ -192,7 +190,7 @@ test "whatever is moved, the page counts just the passes that have newly gone fr
     tab.press("f")
   }
 
-  tab.click("Hide pass {1 + rng.below(listed(tab).size)}")
+  tab.click("Hide pass {1 + rng.below(pass_rows(tab).size)}")
   for shape in ["Oval", "Star"] {
     tab.click(shape)
     before = are_covered(tab)
@@ -213,21 +211,21 @@ test "whatever is moved, the page counts just the passes that have newly gone fr
 test "a move is one step apart from Smoothing's, outlasts a reload, and reaches another tab" {
   tab = open_tab("/")
   tab.click("Star")
-  roll_wheel(tab, 28, 88)
+  roll_wheel(tab, 28, hole: 88)
   first_line = tab.attribute(css(".pass path"), "d")
   second = open_tab("/")
   tab.type("Smoothing", "50")
-  expect listed(tab) == ["28 inside 168 · 1 lap"]
+  expect pass_rows(tab) == ["28 inside 168 · 1 lap"]
   tab.click(move)
-  expect listed(tab) == ["28 inside 156 · 7 laps"]
+  expect pass_rows(tab) == ["28 inside 156 · 7 laps"]
   tab.click("Undo")
-  expect listed(tab) == ["28 inside 168 · 1 lap"] and tab.value("Smoothing") == "50"
+  expect pass_rows(tab) == ["28 inside 168 · 1 lap"] and tab.value("Smoothing") == "50"
   expect tab.attribute(css(".pass path"), "d") == first_line and tab.is_enabled(move)
   tab.click("Redo")
   tab.reload()
   wait(100ms)
-  expect listed(tab) == ["28 inside 156 · 7 laps"] and tab.is_disabled(move)
-  expect listed(second) == ["28 inside 156 · 7 laps"] and second.is_disabled(move)
+  expect pass_rows(tab) == ["28 inside 156 · 7 laps"] and tab.is_disabled(move)
+  expect pass_rows(second) == ["28 inside 156 · 7 laps"] and second.is_disabled(move)
   expect inked(tab) == ["#ffd166 1.4 7"] and inked(second) == inked(tab)
 }
 
@@ -247,11 +245,10 @@ test "a rolling pass is completed, and the controls and the album stay as they a
   expect tab.value("Teeth") == "21" and tab.attribute("Outside", "aria-pressed") == "true"
   expect tab.attribute("Lime ink", "aria-pressed") == "true"
 
-  tab.click("Album")
-  wait(1s)
+  open_album(tab)
   expect tab.count(css(".cleared li")) == 0 and tab.count(css(".kept li")) == 1
   tab.click("Open sheet 1")
-  expect listed(tab) == ["32 outside 156 · 8 laps", "30 inside 156 · 5 laps"]
+  expect pass_rows(tab) == ["32 outside 156 · 8 laps", "30 inside 156 · 5 laps"]
   expect ring_teeth(tab) == "156 teeth" and tab.is_disabled(move)
 }
 
@@ -282,5 +279,5 @@ test "a new loop clears the example's lace, unless that has been moved" {
   is_moved = each(false, true)
   if is_moved { expect move_lace(tab) == ["Moved 4 passes."] }
   tab.click("Oval")
-  expect listed(tab).size == if is_moved { 4 } else { 0 }
+  expect pass_rows(tab).size == if is_moved { 4 } else { 0 }
 }

@@ -1,5 +1,6 @@
 import test_tabs { BrowserTab, becomes_true, css, open_tab, wait }
 import ./helpers { numbers, points_on }
+import ./saved { SavedSheet }
 import ./vector { Bounds, Vector }
 
 pub fn read_attribute(tab: BrowserTab, selector: Str, name: Str) -> Text {
@@ -101,6 +102,13 @@ pub fn roll_to_the_end(tab: BrowserTab) {
   tab.click("Finish now")
 }
 
+// Unless it's given, the pen hole stays where it is.
+pub fn roll_wheel(tab: BrowserTab, teeth: Int, hole: Int? = none) {
+  tab.type("Teeth", "{teeth}")
+  if hole is some(percent) { tab.type("Pen hole", "{percent}") }
+  roll_to_the_end(tab)
+}
+
 // Lays a gold pass of 5 laps inside the circle, and then a bold blue one of 8 laps outside it.
 pub fn open_with_two_passes() -> BrowserTab {
   tab = open_on_circle()
@@ -124,8 +132,36 @@ pub fn keep_sheet(tab: BrowserTab) {
   tab.click("Keep in album")
   expect becomes_true(20s, () => tab.is_visible("Kept"))
   expect tab.is_disabled("Kept")
+  close_dialog(tab)
+}
+
+pub fn open_album(tab: BrowserTab) {
+  tab.click("Album")
+  wait(1s)
+}
+
+// It's named as its tile is, such as "sheet 1" or "cleared sheet 2".
+pub fn open_sheet(tab: BrowserTab, name: Str) {
+  open_album(tab)
+  tab.click("Open {name}")
+  wait(1s)
+}
+
+pub fn close_dialog(tab: BrowserTab) {
   tab.click("Close")
   wait(1s)
+}
+
+// The notices that are showing, oldest first.
+pub fn notices(tab: BrowserTab) -> List<Text> {
+  tab.texts(css(".toast")).reversed().map(toast => toast.replace(" ×", ""))
+}
+
+// What the list of passes says of each, from the top down.
+pub fn pass_rows(tab: BrowserTab) -> List<Text> { tab.texts(css(".pass-row small")) }
+
+pub fn saved_sheet(tab: BrowserTab) -> SavedSheet {
+  saved.read(tab.stored(:unsent, "sheet") else "") else panic("a sheet is stored")
 }
 
 // The color, width and number of laps of each pass on the paper, from the bottom up.
@@ -144,16 +180,10 @@ pub fn inked(tab: BrowserTab) -> List<Text> {
 pub const gold_pass = "#ffd166 1.4 5"
 pub const blue_pass = "#6cb4ff 2.6 8"
 
-pub fn roll_wheel(tab: BrowserTab, teeth: Int, hole: Int) {
-  tab.type("Teeth", "{teeth}")
-  tab.type("Pen hole", "{hole}")
-  roll_to_the_end(tab)
-}
-
 // One gold pass of 31 laps, inside the circle.
 pub fn open_on_dense_circle() -> BrowserTab {
   tab = open_on_circle()
-  roll_wheel(tab, 31, 88)
+  roll_wheel(tab, 31, hole: 88)
   tab
 }
 
@@ -169,7 +199,7 @@ pub fn rect_at(tab: BrowserTab, selector: Str) -> Bounds {
   Bounds { low: Vector { x, y }, high: Vector { x: x + width, y: y + height } }
 }
 
-pub const no_room = "There's no room for the words, so they're left out."
+pub const no_room_for_words = "There's no room for the words, so they're left out."
 
 pub fn words_outcome(tab: BrowserTab) -> Text { tab.texts(css("#words-outcome")).join("") }
 

@@ -1,6 +1,6 @@
 import test_tabs { css }
 import ./page_helpers {
-  blue_pass, gold_pass, inked, open_on_circle, open_with_two_passes, roll_to_the_end,
+  blue_pass, gold_pass, inked, open_on_circle, open_with_two_passes, pass_rows, roll_to_the_end,
 }
 
 with test_tabs
@@ -8,7 +8,7 @@ with test_tabs
 test "passes are layered in their own pens, and listed from the top down" {
   tab = open_with_two_passes()
   expect inked(tab) == [gold_pass, blue_pass]
-  expect tab.texts(css(".pass-row small")) == ["32 outside 156 · 8 laps", "30 inside 156 · 5 laps"]
+  expect pass_rows(tab) == ["32 outside 156 · 8 laps", "30 inside 156 · 5 laps"]
 }
 
 test "cream paper takes the deep shade of each ink" {

@@ -6,7 +6,8 @@ import ./example
 import ./fit { Side }
 import ./helpers { attribute, distance_to_box, numbers }
 import ./page_helpers {
-  chosen_page, no_room, open_on_circle, open_on_dense_circle, open_on_tea_card, roll_wheel,
+  chosen_page, no_room_for_words, open_on_circle, open_on_dense_circle, open_on_tea_card,
+  roll_wheel,
 }
 import ./pattern { Pattern, Setup }
 import ./pens { Nib, Pen }
@@ -52,7 +53,7 @@ test "a page's PNG has 300 pixels to the inch, and says so" with test_tabs {
 
 test "three points are fitted by their own ink, at each margin" with test_tabs {
   tab = open_on_circle()
-  roll_wheel(tab, 52, 100)
+  roll_wheel(tab, 52, hole: 100)
   tab.click("A6")
   tab.click("Sideways")
   expect_ink(ink_of(download_svg(tab))[0], (25.0, 123.0), (10.0, 95.0))
@@ -67,7 +68,7 @@ test "passes are scaled together, and a hidden one doesn't count" with test_tabs
   tab.click("A4")
   tab.click("Outside")
   tab.click("Bold")
-  roll_wheel(tab, 32, 88)
+  roll_wheel(tab, 32, hole: 88)
   [first, second] = ink_of(download_svg(tab)) else panic("two passes")
   expect_ink(second, (10.0, 200.0), (53.5, 243.5))
   expect_ink(first, (38.1, 171.9), (81.6, 215.4))
@@ -116,12 +117,13 @@ test "words with no room are in no picture, and Save says so" with test_tabs {
   set_time_limit(120s)
   tab = open_on_dense_circle()
   tab.click("A4")
-  roll_wheel(tab, 61, 150)
+  roll_wheel(tab, 61, hole: 150)
   wordless = (download_svg(tab), download_png(tab))
   tab.type("Words", "Hi")
   expect (download_svg(tab), download_png(tab)) == wordless
   tab.click("Save")
-  expect tab.texts(css(".saving .unset")) == [no_room] and tab.count(css(".picture text")) == 0
+  expect tab.texts(css(".saving .unset")) == [no_room_for_words]
+    and tab.count(css(".picture text")) == 0
   tab.click("Close")
   tab.click("Hide pass 2")
   expect texts_in(download_svg(tab)) == ["Hi"]

@@ -1,6 +1,7 @@
 // Downloads a page, and measures it from the file alone.
 import test_tabs { BrowserTab, becomes_true, wait }
 import ./helpers { attribute, numbers, traced }
+import ./page_helpers { close_dialog }
 import ./vector { Bounds, Vector }
 
 fn download(tab: BrowserTab, button: Str) -> List<u8> {
@@ -8,8 +9,7 @@ fn download(tab: BrowserTab, button: Str) -> List<u8> {
   tab.click("Save")
   tab.click(button)
   expect becomes_true(20s, () => tab.downloads().size > before)
-  tab.click("Close")
-  wait(1s)
+  close_dialog(tab)
   tab.downloads()[before].body
 }
 

@@ -1,5 +1,5 @@
 import test_tabs { becomes_true, css, open_tab, wait }
-import ./page_helpers { no_room, open_on_circle, open_with_two_passes }
+import ./page_helpers { no_room_for_words, open_on_circle, open_with_two_passes }
 
 with test_tabs
 
@@ -96,7 +96,7 @@ test "an upright page and its warning leave the buttons in sight" {
   tab.click("A6")
   tab.type("Words", "Happy birthday")
   tab.click("Save")
-  expect tab.texts(css(".saving .unset")) == [no_room]
+  expect tab.texts(css(".saving .unset")) == [no_room_for_words]
   for (width, height) in [(360, 740), (1024, 700), (1440, 900)] {
     tab.resize(width, height)
     wait(1s)

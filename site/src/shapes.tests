@@ -2,7 +2,7 @@ import test_tabs { open_tab }
 import ./card { Card, Orientation, PageSize }
 import ./cutter
 import ./outline
-import ./page_helpers { laps, roll_wheel }
+import ./page_helpers { laps, roll_wheel, saved_sheet }
 import ./print_helpers { download_svg, expect_ink, ink_of }
 import ./saved { SavedSheet }
 import ./vector { Bounds }
@@ -34,13 +34,13 @@ test "their lace comes within 2 mm of all four margins, and stays as it is when 
   )
   tab = open_tab("/")
   for button in [page, orientation, shape] { tab.click(button) }
-  roll_wheel(tab, 23, 100)
+  roll_wheel(tab, 23, hole: 100)
   expect laps(tab) == "Home after 23 laps"
   [ink] = ink_of(download_svg(tab)) else panic("one pass")
   expect_ink(ink, (10.0, right), (10.0, bottom), within: 2.0)
 
-  before = saved.read(tab.stored(:unsent, "sheet") else "") else panic("it's saved")
+  before = saved_sheet(tab)
   tab.click(turned)
-  after = saved.read(tab.stored(:unsent, "sheet") else "") else panic("it's saved")
+  after = saved_sheet(tab)
   expect after != before and SavedSheet { ..after, card: before.card } == before
 }

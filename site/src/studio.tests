@@ -1,6 +1,7 @@
 import test_tabs { css, open_blank_tab, open_tab, role, wait }
 import ./page_helpers {
-  blue_pass, gold_pass, inked, laps, open_on_circle, open_with_two_passes, ring_teeth,
+  blue_pass, gold_pass, inked, laps, open_on_circle, open_with_two_passes, ring_teeth, roll_wheel,
+  saved_sheet,
 }
 
 with test_tabs
@@ -55,7 +56,7 @@ test "a reload in mid-pass keeps the whole pass, and one after Undo doesn't" {
 // A test can't kill the browser, so this asks for the one area that outlasts that.
 test "the sheet is kept where a crash can't take it" {
   tab = open_with_two_passes()
-  expect saved.read(tab.stored(:unsent, "sheet") else "")?.passes.size == 2
+  expect saved_sheet(tab).passes.size == 2
 }
 
 const first_sheet: [u8] = embed "golden/first_sheet.json"
@@ -116,9 +117,7 @@ test "a damaged save gives way to the example, and is set aside" {
 test "drawing goes on when the browser's storage is full, with a warning that it isn't saved" {
   tab = open_on_circle()
   tab.set_storage_full(true)
-  tab.type("Teeth", "30")
-  tab.click("Roll")
-  tab.click("Finish now")
+  roll_wheel(tab, 30)
   expect inked(tab) == [gold_pass]
   expect tab.has_text(role(:alert), "Your changes couldn't be saved on this device.")
 
