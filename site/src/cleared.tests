@@ -4,8 +4,8 @@ import test_tabs { BrowserTab, becomes_true, css, open_tab, wait }
 import ./helpers { PlainList, counts_in }
 import ./page_helpers {
   blue_pass, chosen_page, close_dialog, gold_pass, inked, keep_sheet, notices, open_album,
-  open_on_circle, open_on_tea_card, open_sheet, open_with_two_passes, pass_rows, roll_wheel,
-  words_outcome,
+  open_on_circle, open_on_tea_card, open_sheet, open_with_two_passes, pass_rows, read_attribute,
+  roll_wheel, words_outcome,
 }
 
 with test_tabs
@@ -69,6 +69,19 @@ test "the example, a kept sheet and a bare one aren't listed" {
   open_sheet(tab, "sheet 1")
   open_album(tab)
   expect tab.count(css(".cleared li")) == 0 and tab.count(css(".kept li")) == 1
+}
+
+test "the example isn't listed whatever its paper, page, words or Smoothing, until a pass changes" {
+  set_time_limit(120s)
+  tab = open_tab("/")
+  for button in ["Cream", "A6"] { tab.click(button) }
+  tab.type("Words", "Hi")
+  tab.type("Smoothing", "40")
+  tab.click("Clear")
+  expect cleared_wheels(tab) == []
+  for button in ["Undo", "Hide pass 1", "Clear"] { tab.click(button) }
+  open_album(tab)
+  expect tab.texts(css(".cleared small")) == ["4 passes"]
 }
 
 test "a sixth sheet pushes out the oldest, unless that's being opened, and never a kept one" {
@@ -311,6 +324,22 @@ test "a cleared sheet that can't be read is reported" {
   tab.reload()
   open_album(tab)
   expect becomes_true(5s, () => tab.is_visible("1 cleared sheet couldn't be read."))
+}
+
+test "opening a sheet that the page couldn't have made leaves the table and the list alone" {
+  set_time_limit(120s)
+  tab = open_on_circle()
+  roll_and_clear(tab, [20])
+  open_album(tab)
+  name = "cleared/{read_attribute(tab, ".cleared li", "data-id")}"
+  var record = json.decode<Cleared>(tab.stored_file(name)?.text() else panic("it's stored"))
+  record.sheet.passes[0].ring = 3
+  tab.store_file(name, json.encode(record).bytes)
+  tab.reload()
+  roll_wheel(tab, 30)
+  open_sheet(tab, "cleared sheet 1")
+  expect notices(tab) == ["That sheet couldn't be read."]
+  expect wheels_on_table(tab) == [30] and cleared_wheels(tab) == [20]
 }
 
 test "a sheet whose passes are all hidden is listed too" {

@@ -2,9 +2,10 @@ import math { tau }
 import test_tabs { BrowserTab, css, open_tab, wait }
 import ./helpers { ellipse, polygon }
 import ./page_helpers {
-  begin_stroke, draw, drawn_teeth, laps, move_along, notices, open_on_circle, pixels, read_count,
-  ring_teeth,
+  begin_stroke, draw, draw_on_screen, drawn_teeth, laps, move_along, notices, open_on_circle,
+  pixels, read_count, ring_teeth, saved_sheet,
 }
+import ./saved { SavedSheet }
 import ./vector { Bounds }
 
 with test_tabs
@@ -78,6 +79,21 @@ test "a wide V is a line, but a narrower one and a half circle make rings" {
   expect ring_teeth(tab) == "84 teeth"
   draw(tab, ellipse(300.0, 300.0, count: 40)[..21])
   expect ring_teeth(tab) == "120 teeth"
+}
+
+fn sheet_from_drag_out_to(percent: Int) -> SavedSheet {
+  tab = open_tab("/", browser: "out to {percent}")
+  tab.click("Circle")
+  corners =
+    polygon([(30, 30), (70, 30), (percent, 30), (percent, 70), (70, 70), (30, 70), (30, 31)])
+  draw_on_screen(tab, corners.map(corner => corner / 100.0))
+  expect ring_teeth(tab) == "168 teeth"
+  saved_sheet(tab)
+}
+
+test "a drag that runs off the table draws along its edge" {
+  set_time_limit(120s)
+  expect sheet_from_drag_out_to(130) == sheet_from_drag_out_to(100)
 }
 
 test "Escape abandons a stroke" {

@@ -1,6 +1,6 @@
 import test_tabs { BrowserTab, css, open_tab, wait }
 import ./helpers { ellipse, letter_c }
-import ./page_helpers { draw, keep_sheet, notices, ring_teeth, roll_to_the_end }
+import ./page_helpers { draw, keep_sheet, notices, open_sheet, ring_teeth, roll_to_the_end }
 
 with test_tabs
 
@@ -88,4 +88,18 @@ test "a kept sheet is still called kept once the slider has been moved and put b
   tab.type("Smoothing", "20")
   tab.click("Save")
   expect tab.is_visible("Kept")
+}
+
+test "opening a kept sheet brings back its lowered Smoothing, and the setting before it" {
+  set_time_limit(120s)
+  tab = open_on_thin_c()
+  roll_to_the_end(tab)
+  keep_sheet(tab)
+  tab.click("Clear")
+  tab.type("Smoothing", "40")
+  tab.reload()
+  open_sheet(tab, "sheet 1")
+  expect reading(tab) == "252 teeth at 20"
+  tab.click("Circle")
+  expect reading(tab) == "156 teeth at 28"
 }

@@ -1,5 +1,9 @@
 import test_tabs { becomes_true, css, open_tab, wait }
-import ./page_helpers { no_room_for_words, open_on_circle, open_with_two_passes }
+import ./helpers { attribute }
+import ./page_helpers {
+  close_dialog, no_room_for_words, open_on_circle, open_on_dense_circle, open_with_two_passes,
+  read_attribute,
+}
 
 with test_tabs
 
@@ -88,6 +92,20 @@ test "the PNG is 2400 pixels square, and has more in it for each pass" {
   expect both.name == "lace.png" and both.body[1..4] == "PNG".bytes
   expect both.body.be32(16) == 2400 and both.body.be32(20) == 2400
   expect both.body.size > one.body.size > 200_000
+}
+
+test "Without paper leaves the close look its paper, and is off again when Save next opens" {
+  set_time_limit(120s)
+  midnight = "background-color: rgb(18, 23, 43);"
+  tab = open_on_dense_circle()
+  for button in ["A6", "Save", "Without paper"] { tab.click(button) }
+  expect tab.is_checked("Without paper") and read_attribute(tab, ".picture", "style") == midnight
+  close_dialog(tab)
+  tab.click("Save")
+  expect not tab.is_checked("Without paper")
+  tab.click("Download SVG")
+  paper = tab.downloads()[0].text().lines()[1]
+  expect paper.starts_with("<rect ") and attribute(paper, "fill") == "#12172b"
 }
 
 test "an upright page and its warning leave the buttons in sight" {

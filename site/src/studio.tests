@@ -1,7 +1,8 @@
 import test_tabs { css, open_blank_tab, open_tab, role, wait }
+import ./helpers { polygon }
 import ./page_helpers {
-  blue_pass, gold_pass, inked, laps, open_on_circle, open_with_two_passes, ring_teeth, roll_wheel,
-  saved_sheet,
+  blue_pass, chosen_page, draw, gold_pass, inked, laps, notices, open_on_circle,
+  open_with_two_passes, ring_teeth, roll_wheel, saved_sheet,
 }
 
 with test_tabs
@@ -89,6 +90,46 @@ test "Undo goes back 200 steps" {
 
   for _ in 0..200 { tab.click("Undo") }
   expect tab.is_disabled("Undo") and ring_teeth(tab) == "156 teeth"
+}
+
+test "Undo and Redo each end a run, and a new run drops what could be redone" {
+  tab = open_on_circle()
+  tab.click("A6")
+  for margin in ["15", "20"] { tab.type("Margin", margin) }
+  tab.click("Undo")
+  expect tab.value("Margin") == "10"
+  tab.click("Redo")
+  expect tab.value("Margin") == "20"
+  tab.type("Margin", "25")
+  tab.click("Undo")
+  expect tab.value("Margin") == "20"
+  tab.type("Margin", "22")
+  expect tab.is_disabled("Redo")
+  tab.click("Undo")
+  expect tab.value("Margin") == "20"
+}
+
+test "the page and the words leave a pass paused, but undoing one of them completes it" {
+  tab = open_on_circle()
+  tab.type("Teeth", "30")
+  for button in ["Roll", "Pause"] { tab.click(button) }
+  tab.type("Words", "Hi")
+  tab.click("A6")
+  expect tab.is_visible("Resume") and laps(tab) == "Lap 1 of 5"
+  tab.click("Undo")
+  expect chosen_page(tab) == "Free 10 mm" and tab.value("Words") == "Hi"
+  expect inked(tab) == [gold_pass] and tab.is_visible("Replay")
+}
+
+test "a refused stroke leaves what can be redone" {
+  tab = open_on_circle()
+  roll_wheel(tab, 30)
+  tab.click("Undo")
+  draw(tab, polygon([(-300, 0), (300, 0)]))
+  expect notices(tab) == ["That's a line, not a loop. Bring it back toward where it began."]
+  expect inked(tab) == [] and tab.is_enabled("Redo")
+  tab.click("Redo")
+  expect inked(tab) == [gold_pass]
 }
 
 test "two tabs work on one sheet, and neither can undo the other's work" {
