@@ -3,7 +3,7 @@ import icons { Icon }
 import widgets/dialog
 import ./album
 import ./cleared
-import ./recent { most_listed }
+import ./recent { usual_length }
 import ./saved { SavedSheet }
 
 pub view AlbumDialog(on.close) {
@@ -59,7 +59,7 @@ view RecentlyCleared(on.open) {
   <section class="cleared" aria-labelledby="cleared-title">
     <h3 id="cleared-title">"Recently cleared"</h3>
     <p class="hint">
-      "The last {most_listed} sheets that you clear or replace wait here, unless they're kept."
+      "The last {usual_length} sheets that you clear or replace wait here, unless they're kept."
       " Opening one never pushes it out."
     </p>
     if cleared.trouble is some(trouble) { <p class="trouble" role="alert">{trouble}</p> }
@@ -68,7 +68,7 @@ view RecentlyCleared(on.open) {
         <Tile
           id={entry.id}
           name="cleared sheet {index + 1}"
-          sheet={entry.sheet}
+          sheet={entry.record.sheet}
           thumbnail={cleared.thumbnails.get(entry.id)}
           on.open={on.open()}
           on.remove={cleared.remove(entry.id)}

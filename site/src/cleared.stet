@@ -13,7 +13,7 @@ import ./studio
 // These are stored without thumbnails, since a reload could come while one was being drawn.
 live records = storage.records<Cleared>("cleared")
 
-live entries = @records.all.map((id, it) => Entry.of(id, it))
+live entries = @records.all.map((id, record) => Entry { id, record })
 
 pub live newest_first = recent.listed(@entries)
 
@@ -89,7 +89,7 @@ pub fn draw_thumbnails() {
     if @thumbnails.has(entry.id) { continue }
     _ = await Window.next_frame()
     await sleep(1ms)
-    print = downloads.print_of(entry.sheet.restored() else continue)
+    print = downloads.print_of(entry.record.sheet.restored() else continue)
     png = await downloads.png(print, album.thumbnail_size) else continue
     @thumbnails[entry.id] = Files.from_bytes("lace.png", "image/png", png)
   }

@@ -10,7 +10,7 @@ fn sheet_of(smoothing: Smoothing) -> SavedSheet {
 
 type Mark = Int where 20 <= it <= 27
 
-fn marks(list: [Entry]) -> List<Int> { list.map(entry => Int(entry.sheet.smoothing)) }
+fn marks(list: [Entry]) -> List<Int> { list.map(entry => Int(entry.record.sheet.smoothing)) }
 
 fn entry_for(
   id: Str,
@@ -19,7 +19,8 @@ fn entry_for(
   opened: Mark? = none,
   now: Moment = start,
 ) -> Entry {
-  Entry.of(id, Cleared.of(sheet_of(leaving), opened.map(mark => sheet_of(mark)), list, now))
+  record = Cleared.of(sheet_of(leaving), opened.map(mark => sheet_of(mark)), list, now)
+  Entry { id, record }
 }
 
 fn after_clearing(sheets: [Mark]) -> List<Entry> {
@@ -51,13 +52,8 @@ test "whatever tabs have stored, deleting what isn't listed leaves the list as i
   var entries = List<Entry>()
   for index, (mark, seconds, was_listed, opened) in records {
     at = start + 1s * Int(seconds)
-    entries.push(Entry {
-      id: "{index}",
-      at,
-      sheet: sheet_of(mark),
-      was_listed,
-      opened: "{opened % 12}",
-    })
+    record = Cleared { at, sheet: sheet_of(mark), was_listed, opened: "{opened % 12}" }
+    entries.push(Entry { id: "{index}", record })
   }
 
   expect listed(listed(entries)) == listed(entries)
@@ -78,7 +74,7 @@ test "records that an earlier version stored are listed as they were" {
   for index, mark in cleared {
     sheet = json.encode(sheet_of(mark))
     text = "\{\"at\":{json.encode(start + 1s * index)},\"sheet\":{sheet}}"
-    list.push(Entry.of("{index}", json.decode<Cleared>(text)))
+    list.push(Entry { id: "{index}", record: json.decode<Cleared>(text) })
   }
 
   expect marks(listed(list)) == [25, 24, 21, 23, 22]
@@ -86,7 +82,8 @@ test "records that an earlier version stored are listed as they were" {
 
 // Each tab removes what it doesn't list, so they'd lose the sheet if they chose differently.
 test "of two records of one sheet from the same moment, every tab lists the same one" {
-  one = Entry { id: "a", at: start, sheet: sheet_of(20) }
-  other = Entry { id: "b", at: start, sheet: SavedSheet { ..sheet_of(20), lowered_from: 28 } }
+  one = Entry { id: "a", record: Cleared { at: start, sheet: sheet_of(20) } }
+  lowered = SavedSheet { ..sheet_of(20), lowered_from: 28 }
+  other = Entry { id: "b", record: Cleared { at: start, sheet: lowered } }
   expect listed([one, other]) == [other] and listed([other, one]) == [other]
 }
