@@ -1,4 +1,4 @@
-// The sheets that have been kept, to come back to later.
+// The sheets that have been kept, to come back to later. `tabletop.open` puts one on the table.
 import json { Json }
 import page
 import storage
@@ -22,14 +22,7 @@ pub live is_loading = @records.is_loading
 pub live newest_first =
   @records.all.map((id, kept) => (kept.at, id)).sorted().reversed().map(entry => entry.1)
 
-// Why some kept sheets may not be listed.
-pub live trouble: Text? = if @records.is_unavailable {
-  "This browser wouldn't open the album. Try reloading the page."
-} else if not @records.unreadable.is_empty() {
-  "{@records.unreadable.size.with_noun("kept sheet", "kept sheets")} couldn't be read."
-} else {
-  none
-}
+pub live trouble = shelf.trouble(@records, "the album", "kept sheet")
 
 pub fn get(id: Str) -> Kept? { @records.all.get(id) }
 

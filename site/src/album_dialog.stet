@@ -5,6 +5,7 @@ import ./album
 import ./cleared
 import ./recent { usual_length }
 import ./saved { SavedSheet }
+import ./tabletop
 
 pub view AlbumDialog(on.close) {
   <dialog.Dialog class="album" aria-labelledby="album-title" on.close={on.close()}>
@@ -84,7 +85,7 @@ view Tile(id: Str, name: Str, sheet: SavedSheet, thumbnail: File?, on.open, on.r
       class="plain tile"
       aria-label="Open {name}"
       on.click={
-        cleared.open(sheet)
+        tabletop.open(sheet)
         on.open()
       }
     >

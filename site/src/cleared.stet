@@ -1,9 +1,8 @@
-// Takes a sheet off the table, and holds on to the last few in case that was a slip.
+// Recently cleared, which holds on to the last few sheets that left the table, in case of a slip.
 import page
 import storage
 import widgets/toasts
 import ./album
-import ./bench
 import ./downloads
 import ./recent { Cleared, Entry }
 import ./saved { SavedSheet }
@@ -22,43 +21,22 @@ live pushed_out = @records.all.keys().filter(id => not @newest_first.any(entry =
 pub var thumbnails = Map<Text, File>()
 
 // Until both parts of the album have been read, there's no telling whether a sheet is in one.
-live is_ready = not @records.is_loading and not album.is_loading
+pub live is_ready = not @records.is_loading and not album.is_loading
 
-// Why some cleared sheets may not be listed.
-pub live trouble: Text? = if @records.is_unavailable {
-  "This browser wouldn't open the cleared sheets. Try reloading the page."
-} else if not @records.unreadable.is_empty() {
-  "{@records.unreadable.size.with_noun("cleared sheet", "cleared sheets")} couldn't be read."
-} else {
-  none
-}
+pub live trouble = shelf.trouble(@records, "the cleared sheets", "cleared sheet")
 
-pub action clear() {
+// Stores the sheet that's about to leave the table, unless nothing would be lost without that.
+pub action set_aside(replacement: SavedSheet? = none) {
   overlap if running
 
-  await until @is_ready
-  set_aside()
-  studio.clear()
-}
-
-// Puts a sheet from either part of the album on the table.
-pub action open(saved: SavedSheet) {
-  overlap if running
-
-  sheet = saved.restored() else return toasts.show("That sheet couldn't be read.", kind: :error)
-  await until @is_ready
-  set_aside(replacement: copy saved)
-  studio.replace(sheet)
-  bench.set_out_as_before()
-}
-
-// Stores the sheet that's about to leave the table, if it has lace that would be lost.
-action set_aside(replacement: SavedSheet? = none) {
-  overlap if running
-
+  // There's no lace of someone's own, or it's kept already.
   if studio.sheet.passes.is_empty() or studio.is_example or album.has(studio.sheet) { return }
   sheet = SavedSheet.of(studio.sheet)
+
+  // Opening the sheet that's on the table doesn't take it off, so it doesn't move up the list.
   if replacement is some(other) and other.is_same_as(sheet) { return }
+
+  // It's at the front already. That only counts once it's stored, since storing can still fail.
   if @records.is_saved and @newest_first.first() is some(front) and front.holds(sheet) { return }
 
   cleared = Cleared.of(sheet, replacement, @newest_first, Clock.now())
@@ -83,9 +61,9 @@ task tidy {
 
 // A full sheet can take most of a second to draw, so the page gets to show itself before each.
 pub fn draw_thumbnails() {
-  listed = @newest_first
-  @thumbnails.retain((id, _) => listed.any(entry => entry.id == id))
-  for entry in listed {
+  list = @newest_first
+  @thumbnails.retain((id, _) => list.any(entry => entry.id == id))
+  for entry in list {
     if @thumbnails.has(entry.id) { continue }
     _ = await Window.next_frame()
     await sleep(1ms)

@@ -1,4 +1,4 @@
-// Storing and removing a sheet, in either part of the album.
+// What both parts of the album do with their records.
 import json { Json }
 import storage
 import widgets/toasts
@@ -26,4 +26,14 @@ pub fn take_out<T: Json + Copy + Owned>(records: storage.records<T>, id: Text) {
       duration: 0s,
     )
   }
+}
+
+// Why some of a part's sheets may not be listed. It names the part, and one of its sheets.
+pub fn trouble<T: Json + Copy + Owned>(records: storage.records<T>, part: Str, noun: Str) -> Text? {
+  if records.is_unavailable {
+    return "This browser wouldn't open {part}. Try reloading the page."
+  }
+
+  if records.unreadable.is_empty() { return none }
+  "{records.unreadable.size.with_noun(noun, "{noun}s")} couldn't be read."
 }

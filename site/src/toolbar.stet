@@ -2,10 +2,10 @@
 import icons { Icon }
 import ./album_dialog { AlbumDialog }
 import ./bench
-import ./cleared
 import ./save_dialog { SaveDialog }
 import ./sheet { Sheet }
 import ./studio
+import ./tabletop
 
 pub view Toolbar() {
   // It's a copy, so that another tab can't change the lace while it's being saved.
@@ -38,7 +38,7 @@ pub view Toolbar() {
     >
       <Icon name={icons.cog}/>"Lift the gears"
     </button>
-    <button class="ghost" disabled={studio.sheet.passes.is_empty()} on.click={cleared.clear()}>
+    <button class="ghost" disabled={studio.sheet.passes.is_empty()} on.click={tabletop.clear()}>
       <Icon name={icons.eraser}/>"Clear"
     </button>
     <button class="ghost" on.click={@shows_album = true}><Icon name={icons.images}/>"Album"</button>
