@@ -3,6 +3,7 @@ import widgets/toasts
 import widgets/tooltips
 import ./cleared
 import ./commands
+import ./greeting
 import ./loop_panel { LoopPanel }
 import ./page_panel { PagePanel }
 import ./pass_list { PassList }
@@ -17,6 +18,8 @@ import ./words_panel { WordsPanel }
 // No button, now or later, can clear or replace the sheet without going by Recently cleared.
 claim before studio.clear() { cleared.set_aside called }
 claim before studio.replace(_) { cleared.set_aside called }
+
+task greet { greeting.greet() }
 
 view Page() {
   <div class="app" on.keydown={commands.press(event)}>

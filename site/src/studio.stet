@@ -1,30 +1,17 @@
 // The sheet that's being worked on, and every change that can be made to it.
-import storage
 import extra/undo { History }
 import widgets/toasts
+import ./autosave
 import ./card { Card, Margin, Orientation, PageSize, Words }
 import ./cutter { Flaw, Smoothing }
-import ./example
-import ./motion
+import ./move_notices
 import ./pattern { Pattern }
 import ./pens { Ink, Paper, Pen }
 import ./rolling
-import ./saved { SavedSheet }
-import ./sheet { Loop, Pass, Sheet }
+import ./sheet { Loop, Sheet }
 import ./vector { Vector }
 
-var example = example.sheet()
-
-// It's the one area that outlasts a crash.
-live store = storage.slot(
-  "sheet",
-  SavedSheet.of(@example),
-  from_text: saved.read,
-  area: :unsent,
-  on.outside_change: take_other_tabs_sheet(),
-)
-
-pub var sheet = stored_sheet()
+pub var sheet = autosave.load()
 
 var history = History<Sheet>.new(max_steps: 200)
 
@@ -38,37 +25,13 @@ pub live can_undo = @history.can_undo()
 pub live can_redo = @history.can_redo()
 pub live can_move_lace = not @sheet.strays().is_empty()
 
-pub live is_example = @sheet.passes == @example.passes
+pub live is_example = @sheet.passes == autosave.example.passes
 
-// Earlier versions saved the sheet in another area. That one serves until there's a newer one.
-fn earlier_text() -> Text? {
-  if @store.found is none and not @store.is_unreadable {
-    Storage.get(:local, "sheet")
-  } else {
-    none
-  }
-}
-
-fn last_saved() -> SavedSheet? {
-  if earlier_text() is some(text) { saved.read(text) } else { @store.found }
-}
-
-fn stored_sheet() -> Sheet { last_saved()?.restored() else @example }
-
-task greet {
-  if last_saved() is not none { return }
-  if @store.is_unreadable or earlier_text() is not none {
-    toasts.show("Your last sheet couldn't be read, so here is the example.", kind: :warning)
-  }
-
-  if not motion.is_unwanted() { rolling.start(@sheet.passes.last() else return) }
-}
-
-fn take_other_tabs_sheet() {
+pub fn take_other_tabs_sheet() {
   rolling.put_away()
   @history.clear()
   @last_control = none
-  @sheet = stored_sheet()
+  @sheet = autosave.load()
 }
 
 pub fn draw_loop(stroke: [Vector]) {
@@ -139,35 +102,9 @@ pub fn roll(pattern: Pattern, pen: Pen) {
 }
 
 pub fn move_lace() {
-  stray_count = @sheet.strays().size
-  covered_before = @sheet.covered()
+  before = copy @sheet
   change(it => it.move_lace())
-  left_behind = @sheet.strays()
-  toasts.show("Moved {(stray_count - left_behind.size).with_noun("pass", "passes")}.")
-  if not left_behind.is_empty() {
-    toasts.show(why_left_behind(left_behind), kind: :warning, duration: 10s)
-  }
-
-  newly_covered = @sheet.covered().count(id => not covered_before.has(id))
-  if newly_covered > 0 {
-    toasts.show(say_covered(newly_covered), kind: :warning, duration: 10s)
-  }
-}
-
-fn say_covered(count: Int) -> Text {
-  if count == 1 {
-    "1 pass now lies exactly under another."
-  } else {
-    "{count} passes now lie exactly under others."
-  }
-}
-
-// It names the wheels as the list of passes does, from the top down.
-fn why_left_behind(passes: [Pass]) -> Text {
-  wheels =
-    passes.reversed().map(pass => "{pass.pattern.setup.wheel} {pass.pattern.setup.side.name}")
-  reason = if passes.size == 1 { "its wheel is" } else { "their wheels are" }
-  "{passes.size.with_noun("pass", "passes")} stayed behind, since {reason} too large for this ring: {wheels.join(", ")}."
+  move_notices.show(before, @sheet)
 }
 
 pub fn replace(sheet: Sheet) { change(it => it = sheet) }
@@ -203,5 +140,5 @@ fn settle(control: Control? = none) {
 
 fn save(control: Control?) {
   @last_control = control
-  @store.set(SavedSheet.of(@sheet))
+  autosave.save(@sheet)
 }
