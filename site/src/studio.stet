@@ -1,8 +1,8 @@
 // The sheet that's being worked on, and every change that can be made to it.
-import extra/undo { History }
 import widgets/toasts
 import ./autosave
 import ./card { Card, Margin, Orientation, PageSize, Words }
+import ./changes { Change, UndoHistory }
 import ./cutter { Flaw, Smoothing }
 import ./move_notices
 import ./pattern { Pattern }
@@ -13,12 +13,7 @@ import ./vector { Vector }
 
 pub var sheet = autosave.load()
 
-var history = History<Sheet>.new(max_steps: 200)
-
-// However many changes come in a row from one of these controls, they're undone as one.
-type Control = smoothing | margin | words
-
-var last_control: Control? = none
+var history = UndoHistory()
 
 pub live ring = @sheet.shape.ring
 pub live can_undo = @history.can_undo()
@@ -27,10 +22,37 @@ pub live can_move_lace = not @sheet.strays().is_empty()
 
 pub live is_example = @sheet.passes == autosave.example.passes
 
+// Every edit below goes through here. Its kind says whether it joins a run or completes a pass.
+fn change(make_change: fn(edit Sheet), kind: Change = :other) {
+  var changed = @sheet
+  make_change(edit changed)
+
+  // An edit that comes to nothing is no step, except that every move of Smoothing counts.
+  if kind != :smoothing and changed == @sheet { return }
+  @history.record(@sheet, kind)
+  @sheet = changed
+  if kind.completes_pass { rolling.put_away() }
+  autosave.save(@sheet)
+}
+
+pub fn undo() {
+  if @history.undo(edit @sheet) { after_undo_or_redo() }
+}
+
+pub fn redo() {
+  if @history.redo(edit @sheet) { after_undo_or_redo() }
+}
+
+// They complete a rolling pass whatever kind of change they take back or make again.
+fn after_undo_or_redo() {
+  rolling.put_away()
+  autosave.save(@sheet)
+}
+
+// Undo would erase the other tab's work, so it starts afresh.
 pub fn take_other_tabs_sheet() {
   rolling.put_away()
-  @history.clear()
-  @last_control = none
+  @history = UndoHistory()
   @sheet = autosave.load()
 }
 
@@ -66,27 +88,7 @@ fn lay_ring(shape: Loop) {
 
 pub fn set_smoothing(smoothing: Smoothing) {
   shape = Loop.cut(@sheet.shape.sketch.value, smoothing) catch flaw { return refuse(flaw) }
-  begin_step(:smoothing)
-  @sheet.shape = shape
-  settle(control: :smoothing)
-}
-
-pub fn set_page_size(size: PageSize) { set_card(Card { ..@sheet.card, size }) }
-pub fn set_orientation(orientation: Orientation) { set_card(Card { ..@sheet.card, orientation }) }
-pub fn set_margin(margin: Margin) { set_card(Card { ..@sheet.card, margin }, control: :margin) }
-pub fn set_words(words: Words) { set_card(Card { ..@sheet.card, words }, control: :words) }
-pub fn set_words_ink(ink: Ink) { set_card(Card { ..@sheet.card, ink }) }
-
-// No ring or pass changes, so a pass that's rolling goes on.
-fn set_card(card: Card, control: Control? = none) {
-  if card == @sheet.card { return }
-  begin_step(control)
-  @sheet.set_card(card)
-  save(control)
-}
-
-fn begin_step(control: Control?) {
-  if control is none or control != @last_control { @history.record(@sheet) }
+  change(it => it.shape = shape, kind: :smoothing)
 }
 
 fn refuse(flaw: Flaw) { toasts.show(flaw.advice, kind: :warning) }
@@ -115,30 +117,12 @@ pub fn delete(id: Int) { change(it => it.delete(id)) }
 pub fn recolor(id: Int, ink: Ink) { change(it => it.recolor(id, ink)) }
 pub fn set_hidden(id: Int, is_hidden: Bool) { change(it => it.set_hidden(id, is_hidden)) }
 
-fn change(make_change: fn(edit Sheet)) {
-  var changed = @sheet
-  make_change(edit changed)
-  if changed == @sheet { return }
-  @history.record(@sheet)
-  @sheet = changed
-  settle()
-}
+pub fn set_page_size(size: PageSize) { set_card(Card { ..@sheet.card, size }) }
+pub fn set_orientation(orientation: Orientation) { set_card(Card { ..@sheet.card, orientation }) }
+pub fn set_margin(margin: Margin) { set_card(Card { ..@sheet.card, margin }, kind: :margin) }
+pub fn set_words(words: Words) { set_card(Card { ..@sheet.card, words }, kind: :words) }
+pub fn set_words_ink(ink: Ink) { set_card(Card { ..@sheet.card, ink }) }
 
-pub fn undo() {
-  if @history.undo(edit @sheet) { settle() }
-}
-
-pub fn redo() {
-  if @history.redo(edit @sheet) { settle() }
-}
-
-// This follows every change that could touch the lace.
-fn settle(control: Control? = none) {
-  rolling.put_away()
-  save(control)
-}
-
-fn save(control: Control?) {
-  @last_control = control
-  autosave.save(@sheet)
+fn set_card(card: Card, kind: Change = :rest_of_card) {
+  change(it => it.set_card(card), kind: kind)
 }
