@@ -41,6 +41,5 @@ fn stretches_of(pass: Pass) -> List<Stretch> {
 }
 
 fn curves(pattern: Pattern, from: Size) -> List<Curve> {
-  before = from + pattern.gearing().steps() - 1
-  curve.through(List.filled_by(stretch_steps + 3, index => pattern.pose(before + index).pen))
+  curve.through(curve.pen_places(pattern, from, from + stretch_steps))
 }

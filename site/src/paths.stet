@@ -1,24 +1,24 @@
 // Writes lines as the `d` of an SVG path.
-import ./gearing
+import ./curve { handle_after, handle_before, pen_places }
 import ./pattern { Pattern }
 import ./vector { Vector }
 
 fn pair(point: Vector) -> Text { "{point.x.round_to(2)} {point.y.round_to(2)}" }
 
-// A smooth curve through all but the first and last points, which only steer its ends.
-fn curve(points: [Vector]) -> Text {
+// A smooth curve through all but the first and last points, which only steer its ends. An S leaves
+// out the handle after a point, since that mirrors the one before it.
+fn smooth_line(points: [Vector]) -> Text {
   var path = "M{pair(points[1])}"
   for index in 2..points.size - 1 {
-    path.add(if index == 2 { "C{pair(points[1] + (points[2] - points[0]) / 6.0)} " } else { "S" })
-    handle = points[index] - (points[index + 1] - points[index - 1]) / 6.0
-    path.add("{pair(handle)} {pair(points[index])}")
+    path.add(if index == 2 { "C{pair(handle_after(points, 1))} " } else { "S" })
+    path.add("{pair(handle_before(points, index))} {pair(points[index])}")
   }
 
   path
 }
 
 pub fn closed_curve(points: [Vector]) -> Text {
-  curve(points[points.size - 1..] + points + points[..2]) + "Z"
+  smooth_line(points[points.size - 1..] + points + points[..2]) + "Z"
 }
 
 pub fn polyline(points: [Vector]) -> Text {
@@ -30,19 +30,12 @@ pub fn ink(pattern: Pattern, from: Size, to: Size) -> Text {
   require from <= to <= pattern.gearing().steps()
 
   // The curve is asked to pass through the pen's place at each of those steps, and no others.
-  claim before curve(points) {
+  claim before smooth_line(points) {
     points.size == to - from + 3
       and every step in from..=to { identical(points[step - from + 1], pattern.pose(step).pen) }
   }
 
-  // The line repeats, so the step before the first is the one before the last.
-  before = from + pattern.gearing().steps() - 1
-  points = List.filled_by(to - from + 3, index => pattern.pose(before + index).pen)
-  prove every step in from..=to { identical(points[step - from + 1], pattern.pose(step).pen) } by {
-    gearing.repeats(pattern.gearing(), step)
-  }
-
-  curve(points)
+  smooth_line(pen_places(pattern, from, to))
 }
 
 // Each lap is a path of its own, so that the ink is darker where laps cross.
