@@ -3,7 +3,7 @@ import json { Json }
 import page
 import storage
 import widgets/toasts
-import ./downloads
+import ./painter
 import ./picture { Print }
 import ./saved { SavedSheet }
 import ./sheet { Sheet }
@@ -38,7 +38,7 @@ fn is_listed(sheet: Sheet) -> Bool {
 
 pub fn keep(print: Print) {
   sheet = print.sheet
-  thumbnail = await downloads.png(print, thumbnail_size)
+  thumbnail = await painter.png(print, thumbnail_size)
     else return toasts.show("This browser couldn't keep it. Try the SVG.", kind: :error)
   if is_listed(sheet) { return }
   kept = Kept { at: Clock.now(), sheet: SavedSheet.of(sheet), thumbnail }

@@ -3,7 +3,8 @@ import page
 import storage
 import widgets/toasts
 import ./album
-import ./downloads
+import ./painter
+import ./picture { Print }
 import ./recent { Cleared, Entry }
 import ./saved { SavedSheet }
 import ./shelf
@@ -67,8 +68,8 @@ pub fn draw_thumbnails() {
     if @thumbnails.has(entry.id) { continue }
     _ = await Window.next_frame()
     await sleep(1ms)
-    print = downloads.print_of(entry.record.sheet.restored() else continue)
-    png = await downloads.png(print, album.thumbnail_size) else continue
+    print = Print.measured(entry.record.sheet.restored() else continue)
+    png = await painter.png(print, album.thumbnail_size) else continue
     @thumbnails[entry.id] = Files.from_bytes("lace.png", "image/png", png)
   }
 }

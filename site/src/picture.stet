@@ -7,6 +7,7 @@ import ./paths
 import ./pens { Paper, ink_opacity }
 import ./placement { Placement }
 import ./sheet { Pass, Sheet }
+import ./typeface
 import ./vector { Bounds, Vector }
 
 // The frame is the part of the paper that a picture shows. On Free there's no placement.
@@ -17,6 +18,9 @@ pub data Print {
   lettering: Lettering? = none,
   has_paper: Bool = true,
 }
+
+// The picture of a sheet, with its words as this browser measures them.
+pub fn Print.measured(sheet: Sheet) -> Print { Print.of(sheet, typeface.measure(sheet.card)) }
 
 // The block is the sheet's words, as they've been measured.
 pub fn Print.of(sheet: Sheet, block: Block?) -> Print {

@@ -10,7 +10,7 @@ import ./sheet { Sheet }
 import ./words_panel { WhyUnset }
 
 pub view SaveDialog(sheet: Sheet, on.close) {
-  var print = downloads.print_of(sheet)
+  var print = Print.measured(sheet)
   var is_without_paper = false
   live download = Print { ..@print, has_paper: not @is_without_paper }
   live is_kept = album.has(sheet)
