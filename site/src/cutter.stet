@@ -5,8 +5,20 @@ import ./ring { Ring, radius_per_tooth, teeth_multiple, tooth_pitch }
 import ./smoothing { smoothed }
 import ./vector { Bounds, Vector }
 
-const shortest_stroke = 200.0
+// A stroke is too small for teeth if, once it's closed, its perimeter or its area is under these.
+const least_perimeter = 200.0
 const least_area = 4000.0
+
+// A stroke with this perimeter could have held seven times the least area. So if it holds too
+// little, the advice is to make it wider, and not bigger.
+const ample_perimeter = 3.0 * least_perimeter
+
+// A saved sketch can be anything, so its area is checked again when it's cut. That check is looser,
+// since rounding a sketch's points can take it a little under `least_area`.
+const least_sketch_area = least_area / 2.0
+
+// How many units apart a sketch's points are.
+const sketch_spacing = 8.0
 
 // A loop's ends may be this share of its drawn length apart.
 const widest_gap = 0.75
@@ -36,14 +48,11 @@ pub table Flaw | advice: Str {
 // finer than a hand can draw, and short to save.
 pub fn closed(stroke: [Vector]) -> List<Vector> {
   if is_a_line(stroke) { fail Flaw.too_open }
-  if outline.perimeter(stroke) < shortest_stroke { fail Flaw.too_small }
-  sketch = outline.untangled(outline.spaced(stroke, 8.0))
+  perimeter = outline.perimeter(stroke)
+  if perimeter < least_perimeter { fail Flaw.too_small }
+  sketch = outline.untangled(outline.spaced(stroke, sketch_spacing))
   if outline.area(sketch).abs() < least_area {
-    fail if outline.perimeter(stroke) < 3.0 * shortest_stroke {
-      Flaw.too_small
-    } else {
-      Flaw.too_thin
-    }
+    fail if perimeter < ample_perimeter { Flaw.too_small } else { Flaw.too_thin }
   }
 
   sketch.map(point => Vector { x: point.x.round(), y: point.y.round() })
@@ -51,9 +60,14 @@ pub fn closed(stroke: [Vector]) -> List<Vector> {
 
 fn is_a_line(stroke: [Vector]) -> Bool {
   if stroke.is_empty() { return false }
-  var drawn = 0.0
-  for index in 1..stroke.size { drawn += stroke[index - 1].distance_to(stroke[index]) }
-  stroke[0].distance_to(stroke[stroke.size - 1]) > widest_gap * drawn
+  stroke[0].distance_to(stroke[stroke.size - 1]) > widest_gap * drawn_length(stroke)
+}
+
+// Unlike the perimeter, this leaves out the gap from the stroke's end back to its start.
+fn drawn_length(stroke: [Vector]) -> F64 {
+  var length = 0.0
+  for index in 1..stroke.size { length += stroke[index - 1].distance_to(stroke[index]) }
+  length
 }
 
 pub fn cut(sketch: [Vector], smoothing: Smoothing) -> Ring { ring_on(rim_for(sketch, smoothing)) }
@@ -94,7 +108,7 @@ spec fn is_on_offer(smoothing: Smoothing, present: Smoothing) -> Bool {
 }
 
 fn rim_for(sketch: [Vector], smoothing: Smoothing) -> List<Vector> {
-  if outline.area(sketch).abs() < least_area / 2.0 { fail Flaw.too_thin }
+  if outline.area(sketch).abs() < least_sketch_area { fail Flaw.too_thin }
   outline.clockwise(smoothed(sketch, F64(smoothing) * radius_per_tooth))
 }
 

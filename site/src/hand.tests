@@ -6,7 +6,7 @@ import ./page_helpers {
   pixels, read_count, ring_teeth, saved_sheet,
 }
 import ./saved { SavedSheet }
-import ./vector { Bounds }
+import ./vector { Bounds, Vector }
 
 with test_tabs
 

@@ -11,7 +11,7 @@ import ./placement { Placement }
 import ./rolling
 import ./studio
 import ./vector { Bounds, Vector }
-import ./viewport
+import ./viewport { Spot, place_shown_at }
 
 live paper = studio.sheet.paper
 
@@ -21,14 +21,14 @@ live pen_in_wheel = if rolling.is_rolling {
   bench.pen
 }
 
-live half_width = viewport.half_width
+live half_width = viewport.shown_half_width
 live view_box = "{-@half_width} {-@half_width} {2.0 * @half_width} {2.0 * @half_width}"
 
 // A drag goes on past the paper's edge, but what it draws stays on the paper.
-fn spot_of(event: PointerEvent) -> Vector {
-  Vector {
-    x: (2.0 * event.x / event.width - 1.0).clamp(-1.0, 1.0),
-    y: (2.0 * event.y / event.height - 1.0).clamp(-1.0, 1.0),
+fn spot_of(event: PointerEvent) -> Spot {
+  Spot {
+    across: (2.0 * event.x / event.width - 1.0).clamp(-1.0, 1.0),
+    down: (2.0 * event.y / event.height - 1.0).clamp(-1.0, 1.0),
   }
 }
 
@@ -69,7 +69,7 @@ pub view Stage() {
       }
     </svg>
     if hand.is_drawing {
-      <Stroke points={hand.trail.map(spot => spot * @half_width)}/>
+      <Stroke points={hand.trail.map(spot => place_shown_at(spot))}/>
     } else if hand.can_turn_wheel {
       <p class="tip">"Drag the wheel clockwise to turn it by hand"</p>
     } else if studio.is_example {

@@ -1,8 +1,22 @@
-// How much of the paper the table shows. A spot on the table is measured from its middle, and is
-// from -1 to 1 each way, so it's a place on the paper once it's multiplied by a half width.
+// How much of the paper the table shows, and so which place on the paper a pointer means.
 import ./bench
 import ./layout
 import ./studio
+import ./vector { Vector }
+
+// Where a pointer is on the table. It runs from -1 at one edge to 1 at the other, each way,
+// whatever part of the paper shows there.
+pub data Spot { across: F64, down: F64 }
+
+// The place on the paper that shows under a spot.
+pub fn place_shown_at(spot: Spot) -> Vector { place_at(spot, @shown_half_width) }
+
+// The place that a spot stands for in a loop that's being drawn, which isn't always the one shown.
+pub fn place_in_loop(spot: Spot) -> Vector { place_at(spot, @loop_half_width) }
+
+fn place_at(spot: Spot, half_width: F64) -> Vector {
+  Vector { x: spot.across, y: spot.down } * half_width
+}
 
 live ink_reach = studio.sheet.reach()
 live reach_on_free = max(@ink_reach, bench.pattern?.wheel_bounds().reach() else 0.0)
@@ -11,14 +25,14 @@ live reach_on_free = max(@ink_reach, bench.pattern?.wheel_bounds().reach() else 
 live page_reach = (layout.placement?.edge().reach() else 0.0)
   * if studio.is_example { 1.18 } else { 1.0 }
 
-pub live half_width = half_width_for(max(@reach_on_free, @page_reach))
+pub live shown_half_width = half_width_for(max(@reach_on_free, @page_reach))
 
-// A stroke has to line up with someone's own lace. If none shows, it's measured as on Free, since
+// A loop has to line up with someone's own lace. If none shows, it's measured as on Free, since
 // the room that a page takes would only make its ring larger and its wheels smaller.
-pub live stroke_half_width = if studio.is_example or studio.sheet.visible().is_empty() {
+live loop_half_width = if studio.is_example or studio.sheet.visible().is_empty() {
   half_width_for(@reach_on_free)
 } else {
-  @half_width
+  @shown_half_width
 }
 
 // The view draws back, a notch at a time, whenever something would run off its edge.
