@@ -34,8 +34,8 @@ pub const usual_smoothing: Smoothing = 28
 // The slider's settings are the multiples of this.
 pub const smoothing_step = 2
 
-// A ring is faithful to a sketch that strays no further than this from its rim.
-const furthest_stray = 150.0
+// A ring is faithful to a sketch that is nowhere further than this from its rim.
+const faithful_distance = 150.0
 
 pub table Flaw | advice: Str {
   too_open     | "That's a line, not a loop. Bring it back toward where it began."
@@ -76,8 +76,8 @@ pub fn cut(sketch: [Vector], smoothing: Smoothing) -> Ring { ring_on(rim_for(ske
 fn faithful_ring(sketch: [Vector], smoothing: Smoothing) -> Ring? {
   rim = rim_for(sketch, smoothing) catch _ { return none }
   ring = ring_on(rim) catch _ { return none }
-  is_faithful = outline.passes_near(ring.points(), sketch, furthest_stray)
-    or outline.passes_near(left_in_place(rim), sketch, furthest_stray)
+  is_faithful = outline.passes_near(ring.points(), sketch, faithful_distance)
+    or outline.passes_near(left_in_place(rim), sketch, faithful_distance)
   if is_faithful { ring } else { none }
 }
 

@@ -91,7 +91,7 @@ test "any curved band makes a ring round the place where it was drawn" (
 }
 
 // How far the sketch gets from the ring's points. This shares no code with the cutter's measure.
-fn stray(sketch: [Vector], ring: Ring) -> F64 {
+fn furthest_from(sketch: [Vector], ring: Ring) -> F64 {
   points = ring.points()
   sketch.map(from => points.map(to => from.distance_to(to)).min() else 0.0).max() else 0.0
 }
@@ -103,8 +103,8 @@ fn setting_and_teeth(stroke: [Vector], present: Smoothing) -> (Int, Int)? {
 
 test "a thin C is cut at the highest setting that keeps its ends" {
   sketch = closed(letter_c(90.0))
-  expect stray(sketch, cut(sketch, 22)).is_near(173.0, 3.0)
-  expect stray(sketch, cut(sketch, 20)).is_near(106.0, 3.0)
+  expect furthest_from(sketch, cut(sketch, 22)).is_near(173.0, 3.0)
+  expect furthest_from(sketch, cut(sketch, 20)).is_near(106.0, 3.0)
   expect setting_and_teeth(letter_c(90.0), each(20, 22, 28)) == (20, 252)
 }
 
@@ -119,7 +119,7 @@ test "resizing or moving a loop doesn't count against its ring" {
     ellipse(200.0, 200.0).map(point => point + Vector { x: 700.0 }),
   ]))
   ring = cut(sketch, 28)
-  expect stray(sketch, ring) > 250.0
+  expect furthest_from(sketch, ring) > 250.0
   expect cut_faithfully(sketch, 28) == (28, ring)
   expect setting_and_teeth(ellipse(40.0, 40.0), 60) == (60, 48)
 }
@@ -140,7 +140,7 @@ test "any C gets the ring that a plain search of the slider's settings finds" (
   settings = List.filled_by(47, index => 60 - index).filter_map(it => Smoothing.of(it))
   best = settings
     .filter(it => it == present or (it < present and it % 2 == 0))
-    .first_where(it => stray(sketch, cut(sketch, it)) <= 150.0)
+    .first_where(it => furthest_from(sketch, cut(sketch, it)) <= 150.0)
   expect cut_faithfully(sketch, present) == best.map(it => (it, cut(sketch, it)))
 }
 

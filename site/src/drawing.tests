@@ -57,7 +57,7 @@ test "over someone's own lace, a ring lies where it was drawn on the page" {
   first_lap = tab.attribute(css(".pass path:first-of-type"), "d")
   draw(tab, ellipse(192.0, 192.0, count: 40))
   expect ring_teeth(tab) == "96 teeth"
-  ring = saved_sheet(tab).restored()?.shape.ring else panic("it reads")
+  ring = saved_sheet(tab).restored()?.loop.ring else panic("it reads")
   expect ring.points().all(point => point.length().is_near(192.0, 3.0))
   expect inked(tab) == ["#ffd166 1.4 31"]
   expect tab.attribute(css(".pass path:first-of-type"), "d") == first_lap

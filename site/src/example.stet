@@ -14,13 +14,13 @@ const passes = [
 ]
 
 pub fn sheet() -> Sheet {
-  shape = Loop.cut(Shape.puddle.sketch(), usual_smoothing) catch _ {
+  puddle = Loop.cut(Shape.puddle.sketch(), usual_smoothing) catch _ {
     panic("a puddle makes a ring")
   }
 
-  var example = Sheet(shape)
+  var example = Sheet(puddle)
   for (setup, pen) in passes {
-    example.add(Pattern.of(shape.ring, setup) else panic("the example's wheels fit"), pen)
+    example.add(Pattern.of(puddle.ring, setup) else panic("the example's wheels fit"), pen)
   }
 
   example

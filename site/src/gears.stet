@@ -50,11 +50,11 @@ fn spare_holes(teeth: Size, radius: F64) -> List<Vector> {
 }
 
 // It's told when it's lifted, and not just left out, so that it comes back with its teeth grown.
-pub view RingGear(shape: Loop, side: Side, is_lifted: Bool) {
+pub view RingGear(cut_loop: Loop, side: Side, is_lifted: Bool) {
   var grown = 1.0
 
   task grow_teeth {
-    restart on shape.sketch
+    restart on cut_loop.sketch
 
     if motion.is_unwanted() { return }
     @grown = 0.0
@@ -66,7 +66,7 @@ pub view RingGear(shape: Loop, side: Side, is_lifted: Bool) {
   }
 
   if not is_lifted {
-    <path class="ring" d={ring_path(shape.ring.value, side, @grown)}/>
+    <path class="ring" d={ring_path(cut_loop.ring.value, side, @grown)}/>
   }
 }
 

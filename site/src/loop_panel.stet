@@ -34,10 +34,10 @@ pub view LoopPanel() {
         min="14"
         max="60"
         step={smoothing_step}
-        value={studio.sheet.shape.smoothing}
+        value={studio.sheet.loop.smoothing}
         on.input={studio.set_smoothing(value)}
       />
-      <span id="smoothing" class="reading">{studio.sheet.shape.smoothing}</span>
+      <span id="smoothing" class="reading">{studio.sheet.loop.smoothing}</span>
     </label>
   </section>
 }

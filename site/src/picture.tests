@@ -155,11 +155,11 @@ fn random_card(seed: Int) -> Sheet {
   for _ in 0..2 {
     sketch = Shape.all[rng.below(Shape.all.size)].sketch()
     shift = Vector { x: F64(rng.below(80)), y: F64(rng.below(80)) }
-    shape = Loop.cut(sketch.map(point => point + shift), 20) catch _ { panic("it makes a ring") }
+    cut_loop = Loop.cut(sketch.map(point => point + shift), 20) catch _ { panic("it makes a ring") }
     side = Side.all[rng.below(2)]
-    wheel = 8 + rng.below(min(20, shape.ring.wheels(side).size))
-    pattern =
-      Pattern.of(shape.ring, Setup { side, wheel, hole: 20 + rng.below(131) }) else panic("it fits")
+    wheel = 8 + rng.below(min(20, cut_loop.ring.wheels(side).size))
+    pattern = Pattern.of(cut_loop.ring, Setup { side, wheel, hole: 20 + rng.below(131) })
+      else panic("it fits")
     sheet.add(pattern, Pen { ink: :gold, nib: Nib.all[rng.below(3)] })
   }
 

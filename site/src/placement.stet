@@ -12,7 +12,7 @@ pub data Placement { format: Format, middle: Vector, units_per_mm: F64 }
 
 // With no visible ink, the page is fitted round the ring.
 pub fn Placement.of(sheet: Sheet, ink: Footprint?, format: Format) -> Placement {
-  Placement.around(ink?.bounds else Bounds.of(sheet.shape.ring.points()), format)
+  Placement.around(ink?.bounds else Bounds.of(sheet.loop.ring.points()), format)
 }
 
 // The page on which this ink is centered, and as large as the margins allow.

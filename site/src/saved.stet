@@ -34,7 +34,7 @@ pub fn SavedSheet.of(sheet: Sheet) -> SavedSheet {
   claim result.card == sheet.card
   claim every index, pass in sheet.passes { result.passes[index].describes(pass) }
 
-  var rings: List<Frozen<Ring>> = [sheet.shape.ring], passes = List<SavedPass>()
+  var rings: List<Frozen<Ring>> = [sheet.loop.ring], passes = List<SavedPass>()
   for pass in sheet.passes {
     ring = rings.find(pass.pattern.ring) else rings.size
     if ring == rings.size { rings.push(pass.pattern.ring) }
@@ -48,13 +48,13 @@ pub fn SavedSheet.of(sheet: Sheet) -> SavedSheet {
 
   SavedSheet {
     paper: sheet.paper,
-    sketch: sheet.shape.sketch.value.map(
+    sketch: sheet.loop.sketch.value.map(
       point => (point.x.to_int_clamped(), point.y.to_int_clamped())
     ),
-    smoothing: sheet.shape.smoothing,
+    smoothing: sheet.loop.smoothing,
     rings: rings.map(ring => ring.stations.map(station => (station.x, station.y))),
     passes,
-    lowered_from: sheet.shape.lowered_from,
+    lowered_from: sheet.loop.lowered_from,
     card: sheet.card,
   }
 }
@@ -83,14 +83,14 @@ pub fn SavedSheet.restored(self) -> Sheet? {
   }
 
   sketch = Frozen.of(@sketch.map(((x, y)) => vector_of(x, y)))
-  shape = Loop {
+  cut_loop = Loop {
     sketch,
     smoothing: @smoothing,
     ring: try rings.first(),
     lowered_from: @lowered_from,
   }
 
-  var sheet = Sheet(shape, paper: @paper, card: @card)
+  var sheet = Sheet(cut_loop, paper: @paper, card: @card)
   for pass in @passes {
     pattern = try Pattern.of(try rings.get(pass.ring), pass.setup)
     sheet.add(pattern, pass.pen, is_hidden: pass.is_hidden)

@@ -9,7 +9,7 @@ fn with_three_rings() -> Sheet {
   setup = Setup { side: :outside, wheel: 18, hole: 120, shift: 1 }
   sheet.add(Pattern.of(heart.ring, setup) else panic("it fits"), Pen { ink: :sky, nib: :bold })
   sheet.set_hidden(2, true)
-  sheet.shape = Loop.cut(Shape.star.sketch(), 40)
+  sheet.loop = Loop.cut(Shape.star.sketch(), 40)
   sheet.paper = :cream
   sheet.set_card(Card {
     size: :letter,
@@ -30,9 +30,9 @@ test "a sheet reads back just as it was, and each ring is saved once" {
 }
 
 test "a lowered Smoothing reads back, with the setting before it" {
-  shape = Loop.faithful(cutter.closed(letter_c(90.0)), 28) else panic("it has a faithful ring")
-  expect shape.smoothing == 20 and shape.lowered_from == 28
-  expect read(json.encode(SavedSheet.of(Sheet(shape))))?.restored() == Sheet(shape)
+  lowered = Loop.faithful(cutter.closed(letter_c(90.0)), 28) else panic("it has a faithful ring")
+  expect lowered.smoothing == 20 and lowered.lowered_from == 28
+  expect read(json.encode(SavedSheet.of(Sheet(lowered))))?.restored() == Sheet(lowered)
 }
 
 fn round_rim(teeth: Size) -> List<(Coordinate, Coordinate)> {
@@ -75,7 +75,7 @@ const first_sheet: [u8] = embed "golden/first_sheet.json"
 test "a sheet from an earlier version still draws the same lace" {
   sheet = read(first_sheet.utf8_lossy())?.restored() else panic("it reads")
   [pass] = sheet.passes else panic("one pass")
-  expect sheet.shape.next_smoothing() == sheet.shape.smoothing
+  expect sheet.loop.next_smoothing() == sheet.loop.smoothing
   expect sheet.card.size == :free and sheet.card.margin == 10
   ring = pass.pattern.ring
   expect ring.teeth == 48 and pass.pattern.gearing().laps() == 17

@@ -29,7 +29,7 @@ pub fn Loop.cut(sketch: [Vector], smoothing: Smoothing) -> Loop {
 
 // Lowers the smoothing as far as it takes to keep the sketch's shape. Returns none if nothing does.
 pub fn Loop.faithful(sketch: [Vector], present: Smoothing) -> Loop? {
-  claim if result is some(shape) { shape.next_smoothing() == present }
+  claim if result is some(cut_loop) { cut_loop.next_smoothing() == present }
 
   (smoothing, ring) = try cutter.cut_faithfully(sketch, present)
   points: List<Vector> = sketch
@@ -52,7 +52,7 @@ pub const most_passes = 16
 
 // The passes are in the order that they're drawn, so the last is on top.
 pub type Sheet {
-  pub shape: Loop,
+  pub loop: Loop,
   pub paper: Paper,
   pub readonly card: Card,
   pub readonly passes: List<Pass>,
@@ -64,11 +64,11 @@ pub type Sheet {
     every earlier in 0..later { @passes[earlier].id != pass.id }
   }
 
-pub fn Sheet.new(shape: Loop, paper: Paper = :midnight, card: Card = Card {}) -> Sheet {
-  claim identical(result.shape, shape) and result.paper == paper and result.passes.is_empty()
+pub fn Sheet.new(cut_loop: Loop, paper: Paper = :midnight, card: Card = Card {}) -> Sheet {
+  claim identical(result.loop, cut_loop) and result.paper == paper and result.passes.is_empty()
   claim result.card == card
 
-  Sheet { shape, paper, card, passes: [] }
+  Sheet { loop: cut_loop, paper, card, passes: [] }
 }
 
 pub fn Sheet.is_full(self) -> Bool {
@@ -99,7 +99,7 @@ pub fn Sheet.clear(edit self) {
 
 pub fn Sheet.set_card(edit self, card: Card) {
   claim @card == card
-  claim identical(@shape, old @shape) and identical(@passes, old @passes)
+  claim identical(@loop, old @loop) and identical(@passes, old @passes)
 
   @card = card
 }
@@ -138,9 +138,9 @@ pub fn Sheet.restack(edit self, id: Int, over: Int?) {
 
 // The visible passes that aren't on the ring that's lying on the paper.
 pub fn Sheet.strays(self) -> List<Pass> {
-  claim result == @passes.filter(pass => not pass.is_hidden and pass.pattern.ring != @shape.ring)
+  claim result == @passes.filter(pass => not pass.is_hidden and pass.pattern.ring != @loop.ring)
 
-  @passes.filter(pass => pass.strays_from(@shape.ring))
+  @passes.filter(pass => pass.strays_from(@loop.ring))
 }
 
 // Draws the strays again round that ring. One whose wheel doesn't fit it stays as it is.
@@ -152,14 +152,14 @@ pub fn Sheet.move_lace(edit self) {
   }
 
   claim every index, was in old @passes {
-    if was.is_hidden or was.pattern.ring == @shape.ring or not fits(was, @shape.ring) {
+    if was.is_hidden or was.pattern.ring == @loop.ring or not fits(was, @loop.ring) {
       identical(@passes[index], was)
     } else {
-      @passes[index].pattern == was.pattern.moved_to(@shape.ring)
+      @passes[index].pattern == was.pattern.moved_to(@loop.ring)
     }
   }
 
-  ring = @shape.ring
+  ring = @loop.ring
   for edit pass in @passes {
     if pass.strays_from(ring) and pass.pattern.moved_to(ring) is some(moved) {
       pass.pattern = moved
@@ -201,5 +201,5 @@ pub fn Sheet.shows(self, pattern: Pattern) -> Bool {
 // How far the ring and the ink extend from the middle of the paper.
 pub fn Sheet.reach(self) -> F64 {
   ink = @passes.map(pass => pass.pattern.ink_bounds().reach()).max() else 0.0
-  max(ink, Bounds.of(@shape.ring.points()).reach())
+  max(ink, Bounds.of(@loop.ring.points()).reach())
 }

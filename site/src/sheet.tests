@@ -6,7 +6,7 @@ import ./shapes { Shape }
 fn on_circle(setups: [Setup]) -> Sheet {
   var sheet = Sheet(Loop.cut(Shape.circle.sketch(), 28))
   for setup in setups {
-    sheet.add(Pattern.of(sheet.shape.ring, setup) else panic("it fits"), Pen { ink: :gold })
+    sheet.add(Pattern.of(sheet.loop.ring, setup) else panic("it fits"), Pen { ink: :gold })
   }
 
   sheet
@@ -22,7 +22,7 @@ test "a wheel is moved only if the new ring takes it on its own side" {
   ])
 
   before = copy sheet.passes
-  sheet.shape = star
+  sheet.loop = star
   sheet.move_lace()
   expect sheet.strays() == [before[0]]
   expect sheet.passes.map(pass => pass.pattern.ring) == [before[0].pattern.ring, star.ring]
@@ -37,7 +37,7 @@ test "a Shift wraps round only if it's beyond the slider's end on the new ring" 
     Setup { side: :outside, wheel: 13, hole: 80, shift: 1 },
   ])
 
-  sheet.shape = Loop.cut(Shape.oval.sketch(), 28)
+  sheet.loop = Loop.cut(Shape.oval.sketch(), 28)
   sheet.move_lace()
   expect sheet.passes.map(pass => pass.pattern.setup.shift) == [1, 11, 0]
 }
@@ -48,7 +48,7 @@ test "a full sheet keeps every pass in its place, even those that come out alike
   sheet.restack(16, over: none)
   sheet.set_hidden(5, true)
   before = copy sheet.passes
-  sheet.shape = Loop.cut(Shape.oval.sketch(), 28)
+  sheet.loop = Loop.cut(Shape.oval.sketch(), 28)
   expect sheet.strays().size == 15
   sheet.move_lace()
   expect sheet.strays().is_empty() and sheet.passes[5] == before[5]
@@ -68,9 +68,9 @@ test "a pass is covered by a visible one of the same line, even a whole petal al
 test "a ring that's cut again is the same ring, and one that only has as many teeth isn't" {
   var sheet = Sheet(Loop.cut(Shape.oval.sketch(), 28))
   setup = Setup { side: :inside, wheel: 20, hole: 80 }
-  sheet.add(Pattern.of(sheet.shape.ring, setup) else panic("it fits"), Pen { ink: :gold })
-  sheet.shape = Loop.cut(Shape.oval.sketch(), 28)
+  sheet.add(Pattern.of(sheet.loop.ring, setup) else panic("it fits"), Pen { ink: :gold })
+  sheet.loop = Loop.cut(Shape.oval.sketch(), 28)
   expect sheet.strays().is_empty()
-  sheet.shape = Loop.cut(Shape.star.sketch(), 28)
-  expect sheet.shape.ring.teeth == sheet.passes[0].pattern.ring.teeth and sheet.strays().size == 1
+  sheet.loop = Loop.cut(Shape.star.sketch(), 28)
+  expect sheet.loop.ring.teeth == sheet.passes[0].pattern.ring.teeth and sheet.strays().size == 1
 }

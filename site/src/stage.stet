@@ -55,7 +55,7 @@ pub view Stage() {
       </svg>
     }
     <svg class="gears" viewBox={@view_box}>
-      <RingGear shape={studio.sheet.shape} side={bench.side} is_lifted={bench.are_gears_lifted}/>
+      <RingGear cut_loop={studio.sheet.loop} side={bench.side} is_lifted={bench.are_gears_lifted}/>
     </svg>
     <svg class="wet" viewBox={@view_box}><WetInk/></svg>
     <svg class="gears" viewBox={@view_box}>

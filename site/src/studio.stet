@@ -15,7 +15,7 @@ pub var sheet = autosave.load()
 
 var history = UndoHistory()
 
-pub live ring = @sheet.shape.ring
+pub live ring = @sheet.loop.ring
 pub live can_undo = @history.can_undo()
 pub live can_redo = @history.can_redo()
 pub live can_move_lace = not @sheet.strays().is_empty()
@@ -61,11 +61,11 @@ pub fn draw_loop(stroke: [Vector]) {
   claim if refuse called { change never called }
 
   sketch = cutter.closed(stroke) catch flaw { return refuse(flaw) }
-  present = @sheet.shape.next_smoothing()
-  if Loop.faithful(sketch, present) is some(shape) {
-    lay_ring(shape)
-    if shape.smoothing < present {
-      toasts.show("Lowered Smoothing to {shape.smoothing} to keep the shape.")
+  present = @sheet.loop.next_smoothing()
+  if Loop.faithful(sketch, present) is some(cut_loop) {
+    lay_ring(cut_loop)
+    if cut_loop.smoothing < present {
+      toasts.show("Lowered Smoothing to {cut_loop.smoothing} to keep the shape.")
     }
   } else {
     lay_ring(Loop.cut(sketch, present) catch flaw { return refuse(flaw) })
@@ -74,21 +74,21 @@ pub fn draw_loop(stroke: [Vector]) {
 }
 
 pub fn borrow(sketch: [Vector]) {
-  lay_ring(Loop.cut(sketch, @sheet.shape.next_smoothing()) catch flaw { return refuse(flaw) })
+  lay_ring(Loop.cut(sketch, @sheet.loop.next_smoothing()) catch flaw { return refuse(flaw) })
 }
 
 // The example's lace makes way for a new loop, but someone's own is left for them to build on.
-fn lay_ring(shape: Loop) {
+fn lay_ring(cut_loop: Loop) {
   clears = @is_example
   change(it => {
-    it.shape = shape
+    it.loop = cut_loop
     if clears { it.clear() }
   })
 }
 
 pub fn set_smoothing(smoothing: Smoothing) {
-  shape = Loop.cut(@sheet.shape.sketch.value, smoothing) catch flaw { return refuse(flaw) }
-  change(it => it.shape = shape, kind: :smoothing)
+  cut_loop = Loop.cut(@sheet.loop.sketch.value, smoothing) catch flaw { return refuse(flaw) }
+  change(it => it.loop = cut_loop, kind: :smoothing)
 }
 
 fn refuse(flaw: Flaw) { toasts.show(flaw.advice, kind: :warning) }
