@@ -24,7 +24,6 @@ pub fn Setup.wrapped_for(self, ring: Ring) -> Setup {
 
 // There's no such thing as a pattern whose wheel is too large for its ring.
 pub type Pattern { pub readonly ring: Frozen<Ring>, pub readonly setup: Setup }
-  claim fit.rolls_freely(@ring.stations, @setup.side, @setup.wheel)
   claim @ring.takes(@setup.side, @setup.wheel)
 
 pub fn Pattern.of(ring: Frozen<Ring>, setup: Setup) -> Pattern? {

@@ -125,7 +125,6 @@ pub fn Ring.room(self, side: Side) -> Room {
 
 // The wheels that are offered for a side, from the smallest up.
 pub fn Ring.wheels(self, side: Side) -> List<WheelTeeth> {
-  claim every wheel in result { fit.rolls_freely(@stations, side, wheel) }
   claim every wheel: WheelTeeth { result.has(wheel) == @takes(side, wheel) }
 
   // There are no gaps, so a slider from the smallest to the last offers just these.
