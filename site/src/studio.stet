@@ -22,17 +22,19 @@ pub live can_move_lace = not @sheet.strays().is_empty()
 
 pub live is_example = @sheet.passes == autosave.example.passes
 
-// Every edit below goes through here. Its kind says whether it joins a run or completes a pass.
-fn change(make_change: fn(edit Sheet), kind: Change = :other) {
-  var changed = @sheet
-  make_change(edit changed)
-
-  // An edit that comes to nothing is no step, except that every move of Smoothing counts.
-  if kind != :smoothing and changed == @sheet { return }
+// Every edit below is made here, and its kind says whether it joins a run or completes a pass.
+fn apply(kind: Change, make_change: fn(edit Sheet)) {
   @history.record(@sheet, kind)
-  @sheet = changed
+  make_change(edit @sheet)
   if kind.completes_pass { rolling.put_away() }
   autosave.save(@sheet)
+}
+
+// An ordinary edit, which is skipped if it comes to nothing.
+fn change(make_change: fn(edit Sheet)) {
+  var changed = copy @sheet
+  make_change(edit changed)
+  if changed != @sheet { apply(:other, it => it = copy changed) }
 }
 
 pub fn undo() {
@@ -58,7 +60,7 @@ pub fn take_other_tabs_sheet() {
 
 pub fn draw_loop(stroke: [Vector]) {
   // A stroke that's refused changes nothing.
-  claim if refuse called { change never called }
+  claim if refuse called { apply never called }
 
   sketch = cutter.closed(stroke) catch flaw { return refuse(flaw) }
   present = @sheet.loop.next_smoothing()
@@ -88,7 +90,7 @@ fn lay_ring(cut_loop: Loop) {
 
 pub fn set_smoothing(smoothing: Smoothing) {
   cut_loop = Loop.cut(@sheet.loop.sketch.value, smoothing) catch flaw { return refuse(flaw) }
-  change(it => it.loop = cut_loop, kind: :smoothing)
+  apply(:smoothing, it => it.loop = cut_loop)
 }
 
 fn refuse(flaw: Flaw) { toasts.show(flaw.advice, kind: :warning) }
@@ -124,5 +126,5 @@ pub fn set_words(words: Words) { set_card(Card { ..@sheet.card, words }, kind: :
 pub fn set_words_ink(ink: Ink) { set_card(Card { ..@sheet.card, ink }) }
 
 fn set_card(card: Card, kind: Change = :rest_of_card) {
-  change(it => it.set_card(card), kind: kind)
+  if card != @sheet.card { apply(kind, it => it.set_card(card)) }
 }
