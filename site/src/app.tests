@@ -1,7 +1,28 @@
-import test_tabs { css, open_tab }
-import ./page_helpers { open_on_circle }
+import test_tabs { css, open_tab, wait }
+import ./page_helpers { inked, laps, open_on_circle, pass_rows, ring_teeth, words_outcome }
+import ./print_helpers { download_svg }
 
 with test_tabs
+
+test "the README's first lace goes as it says" {
+  set_time_limit(120s)
+  tab = open_tab("/")
+  tab.set_frame_rate(4)
+  tab.click("Circle")
+  expect ring_teeth(tab) == "156 teeth" and inked(tab) == []
+  tab.type("Teeth", "30")
+  expect laps(tab) == "5 laps to come home"
+  expect tab.texts(css("#gearing")) == ["30 teeth on 156 make 26 petals"]
+  tab.click("Roll")
+  wait(10s)
+  expect laps(tab) == "Home after 5 laps" and pass_rows(tab) == ["30 inside 156 · 5 laps"]
+  tab.click("A6")
+  tab.type("Words", "Hi")
+  expect words_outcome(tab) == "Set at 48 points."
+  svg = download_svg(tab)
+  expect tab.downloads()[0].name == "lace.svg" and svg.contains(`width="105mm" height="148mm"`)
+  expect svg.contains(`stroke="#ffd166"`) and svg.contains(">Hi</text>")
+}
 
 test "the page fits a phone, a tablet and a laptop" {
   tab = open_tab("/")

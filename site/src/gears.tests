@@ -60,7 +60,7 @@ fn open_with_lifted_gears() -> BrowserTab {
 
 test "lifted gears come back at a second press, a roll, or a change of ring or wheel" {
   tab = open_with_lifted_gears()
-  match each(0..8) {
+  match each(0..9) {
     0 => tab.click("Lift the gears")
     1 => tab.click("Roll")
     2 => tab.press("r")
@@ -68,6 +68,7 @@ test "lifted gears come back at a second press, a roll, or a change of ring or w
     4 => tab.type("Smoothing", "40")
     5 => tab.type("Teeth", "21")
     6 => tab.type("Pen hole", "60")
+    7 => tab.type("Shift", "1")
     else => tab.click("Outside")
   }
 

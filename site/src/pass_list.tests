@@ -30,6 +30,14 @@ test "a pass can be hidden, shown, recolored and deleted" {
   expect tab.has_text(css("main"), "None yet.")
 }
 
+test "a reload numbers the passes afresh from the bottom" {
+  tab = open_with_two_passes()
+  tab.click("Delete pass 1")
+  expect tab.value("Ink of pass 2") == "sky"
+  tab.reload()
+  expect tab.value("Ink of pass 1") == "sky" and tab.count("Ink of pass 2") == 0
+}
+
 test "a pass can be moved to the top" {
   tab = open_with_two_passes()
   tab.press_in("Move pass 1", "space")
