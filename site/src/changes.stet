@@ -2,9 +2,9 @@
 import extra/undo { History }
 import ./sheet { Sheet }
 
-// However many changes of one kind come in a row, they're undone as one if they join a run. One
-// that could touch the ring or the lace completes the rolling pass, and under the rest that rolls
-// on.
+// Changes of one kind that come in a row are undone as one, if that kind joins a run. A pass rolls
+// on through a change to the card, and any other completes it. The rest of the card is its size,
+// its orientation and its ink.
 pub table Change | joins_run: Bool | completes_pass: Bool {
   smoothing      | true            | true
   margin         | true            | false
